@@ -1,0 +1,103 @@
+// An arrangement of feeders and brush piles.
+import json { Json }
+import ./feeders { Feeder, Style }
+import ./seeds { Seed }
+import ./spot { Spot, spruce }
+
+pub const max_feeders = 4
+pub const max_brush_piles = 2
+
+// Nothing can be put closer than this to anything else, in decimeters.
+pub const clearance = 16
+
+pub data Garden { feeders: List<Feeder> = [], brush_piles: List<Spot> = [] }
+  where feeders.size <= max_feeders and brush_piles.size <= max_brush_piles
+
+pub Garden is Json
+
+// Something that can be moved, by its position in one of the garden's lists.
+pub type Piece = feeder(Size) | brush_pile(Size)
+
+// The first garden is the one that most people start with: a tray in the middle of the lawn.
+pub fn Garden.first() -> Garden {
+  Garden { feeders: [Feeder { spot: Spot { x: 68, y: 26 }, style: :tray, seed: :sunflower }] }
+}
+
+pub fn Garden.pieces(self) -> List<Piece> {
+  List.filled_by(@feeders.size, i => Piece.feeder(i))
+    + List.filled_by(@brush_piles.size, i => Piece.brush_pile(i))
+}
+
+pub fn Garden.spot_of(self, piece: Piece) -> Spot? {
+  match piece {
+    :feeder(index) => @feeders.get(index)?.spot
+    :brush_pile(index) => @brush_piles.get(index)
+  }
+}
+
+pub fn Garden.nearest_cover(self, from: Spot) -> Spot {
+  claim result == spruce or @brush_piles.has(result)
+  claim from.distance(result) <= from.distance(spruce)
+  claim every pile in @brush_piles { from.distance(result) <= from.distance(pile) }
+
+  var nearest = spruce
+  for pile in @brush_piles {
+    if from.distance(pile) < from.distance(nearest) { nearest = pile }
+  }
+
+  nearest
+}
+
+// How far a bird at this spot has to fly to be safe.
+pub fn Garden.exposure(self, at: Spot) -> Int { at.distance(@nearest_cover(at)) }
+
+// Whether something could stand at a spot. A piece that's being moved isn't in its own way.
+pub fn Garden.has_room(self, at: Spot, moving: Piece? = none) -> Bool {
+  others = @pieces().filter(piece => moving != piece).filter_map(piece => @spot_of(piece))
+  at.distance(spruce) >= clearance and others.all(other => at.distance(other) >= clearance)
+}
+
+// New pieces go where there's the most room, away from the lawn's edges.
+fn Garden.roomiest_spot(self) -> Spot {
+  taken = @pieces().filter_map(piece => @spot_of(piece)) + [spruce]
+  var best = spruce, most_room = 0
+  for y in [30, 12] {
+    for x in 12..=108 by 4 {
+      at = Spot.nearest_to(x, y)
+      room = taken.map(other => at.distance(other)).min() else panic("the spruce is always there")
+      if room > most_room { (best, most_room) = (at, room) }
+    }
+  }
+
+  best
+}
+
+// Returns none if the garden has all the feeders that it can.
+pub fn Garden.add_feeder(edit self, style: Style, seed: Seed) -> Piece? {
+  if @feeders.size >= max_feeders { return none }
+  @feeders.push(Feeder { spot: @roomiest_spot(), style, seed })
+  :feeder(@feeders.size - 1)
+}
+
+pub fn Garden.add_brush_pile(edit self) -> Piece? {
+  if @brush_piles.size >= max_brush_piles { return none }
+  @brush_piles.push(@roomiest_spot())
+  :brush_pile(@brush_piles.size - 1)
+}
+
+// Leaves the piece where it is if there's no room for it at the new spot.
+pub fn Garden.move(edit self, piece: Piece, to: Spot) {
+  if @spot_of(piece) is none or not @has_room(to, moving: piece) { return }
+  match piece {
+    :feeder(index) => @feeders[index].spot = to
+    :brush_pile(index) => @brush_piles[index] = to
+  }
+}
+
+pub fn Garden.remove(edit self, piece: Piece) {
+  if @spot_of(piece) is none { return }
+  match piece {
+    :feeder(index) => _ = @feeders.remove(index)
+    :brush_pile(index) => _ = @brush_piles.remove(index)
+  }
+}
