@@ -1,0 +1,39 @@
+// Who is sitting where at one moment.
+import ./birds { Bird }
+
+pub data Perch { feeder: Size, slot: Size }
+
+// A visit that's still going on. `seeds` is how many the bird has taken since it landed.
+pub data Stay { perch: Perch, since: Size, seeds: Int = 0 }
+
+pub type Perches { pub readonly stays: Map<Bird, Stay> }
+  // Each perch holds one bird.
+  claim every bird, stay in @stays {
+    every other, other_stay in @stays { bird == other or stay.perch != other_stay.perch }
+  }
+
+pub fn Perches.new() -> Perches { Perches { stays: Map() } }
+
+pub fn Perches.perch_of(self, bird: Bird) -> Perch? { @stays.get(bird)?.perch }
+
+pub fn Perches.sitter(self, perch: Perch) -> Bird? {
+  claim every bird: Bird { (result == bird) == (@perch_of(bird) == perch) }
+
+  for bird, stay in @stays {
+    if stay.perch == perch { return bird }
+  }
+
+  none
+}
+
+pub fn Perches.company_at(self, feeder: Size) -> List<Bird> {
+  Bird.all.filter(bird => @perch_of(bird)?.feeder == feeder)
+}
+
+pub fn Perches.seat(edit self, bird: Bird, stay: Stay) {
+  proved require every other, taken in @stays { other == bird or taken.perch != stay.perch }
+
+  @stays[bird] = stay
+}
+
+pub fn Perches.vacate(edit self, bird: Bird) -> Stay? { @stays.swap_remove(bird) }

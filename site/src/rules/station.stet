@@ -1,0 +1,125 @@
+// The feeding station's perches, its seed and its record of visits. Birds can only change these by
+// the calls here, so the claims hold however the birds behave.
+import ./birds { Bird }
+import ./perches { Perch, Perches, Stay }
+
+// Why a bird left its perch.
+pub type Ending =
+  | had_enough
+  | feeder_empty
+  | lost_nerve
+  | scared_by(Bird)
+  | yielded_to(Bird)
+  | hawk
+  | morning_over
+
+// The bird was on the perch from the tick `from`, and had gone by the tick `to`.
+pub data Visit { bird: Bird, perch: Perch, from: Size, to: Size, seeds: Int, ending: Ending }
+
+// The station as it was at one tick. `stock` has the seeds that are left in each feeder.
+pub data Snapshot { perches: Perches, stock: List<Int> }
+
+// `film` has a snapshot for each tick so far, and is what the page draws.
+pub type Station {
+  pub readonly filled: List<Int>,
+  pub readonly stock: List<Int>,
+  pub readonly perches: Perches,
+  pub readonly film: List<Snapshot>,
+  pub readonly visits: List<Visit>,
+}
+  // Every seed that a bird has taken is missing from that feeder, and no other seed is.
+  claim @stock.size == @filled.size
+  claim every feeder in 0..@stock.size {
+    @stock[feeder] >= 0
+      and @filled[feeder] - @stock[feeder]
+        == @visits.sum(visit => if visit.perch.feeder == feeder { visit.seeds } else { 0 })
+          + @perches.stays.values()
+            .sum(stay => if stay.perch.feeder == feeder { stay.seeds } else { 0 })
+  }
+  // Every visit happened: the film shows that bird on that perch, for all of that time.
+  claim every visit in @visits {
+    visit.from < visit.to and shows(@film, visit.bird, visit.perch, visit.from, visit.to)
+  }
+  claim every bird, stay in @perches.stays {
+    shows(@film, bird, stay.perch, stay.since, @film.size)
+      and (stay.since < @film.size or stay.seeds == 0)
+  }
+
+spec fn shows(film: [Snapshot], bird: Bird, perch: Perch, from: Int, to: Int) -> Bool {
+  0 <= from <= to <= film.size
+    and every tick in from..to { film[tick].perches.perch_of(bird) == perch }
+}
+
+// The book never has two birds on one perch at once, or one bird on two.
+pub proof fn visits_never_clash(station: Station, a: Visit, b: Visit) {
+  require station.visits.has(a) and station.visits.has(b) and a.from <= b.from < a.to
+  claim (a.bird == b.bird) == (a.perch == b.perch)
+}
+
+pub fn Station.new(filled: [Int]) -> Station {
+  require filled.all(seeds => seeds >= 0)
+
+  Station { filled, stock: filled, perches: Perches(), film: [], visits: [] }
+}
+
+pub fn Station.now(self) -> Size { @film.size }
+
+pub fn Station.end_tick(edit self) { @film.push(Snapshot { perches: @perches, stock: @stock }) }
+
+// Lands a bird on a perch, if that's free or its sitter is of a lower rank.
+pub fn Station.land(edit self, bird: Bird, perch: Perch) -> Bool {
+  spec sitter = (old @perches).sitter(perch)
+  spec is_open = if sitter is some(other) { bird.outranks(other) } else { true }
+  claim result == (is_open and (old @perches).perch_of(bird) is none)
+  claim if result { @perches.perch_of(bird) == perch } else { identical(self, old self) }
+
+  // Nobody is ever moved by a bird of a lower rank.
+  claim every other: Bird {
+    if other.outranks(bird) { @perches.perch_of(other) == (old @perches).perch_of(other) }
+  }
+
+  if @perches.perch_of(bird) is not none { return false }
+  if @perches.sitter(perch) is some(other) {
+    if not bird.outranks(other) { return false }
+    @leave(other, :yielded_to(bird))
+  }
+
+  @perches.seat(bird, Stay { perch, since: @film.size })
+  true
+}
+
+// A bird can take a seed once it has sat for a tick, if its feeder has any left.
+pub fn Station.take_seed(edit self, bird: Bird) -> Bool {
+  claim every feeder in 0..@stock.size {
+    is_source = result and @perches.perch_of(bird)?.feeder == feeder
+    @stock[feeder] == (old @stock)[feeder] - (if is_source { 1 } else { 0 })
+  }
+
+  claim if result { @perches.perch_of(bird) is not none } else { identical(self, old self) }
+
+  stay = copy @perches.stays.get(bird) else return false
+  if stay.since == @film.size or @stock[stay.perch.feeder] == 0 { return false }
+  @stock[stay.perch.feeder] -= 1
+  @perches.seat(bird, Stay { ..stay, seeds: stay.seeds + 1 })
+  true
+}
+
+pub fn Station.leave(edit self, bird: Bird, ending: Ending) {
+  claim @perches.perch_of(bird) is none
+  claim every other: Bird {
+    other == bird or @perches.perch_of(other) == (old @perches).perch_of(other)
+  }
+
+  stay = @perches.vacate(bird) else return
+
+  // A bird that lands and goes within one tick is never seen, so that isn't a visit.
+  if stay.since == @film.size { return }
+  @visits.push(Visit {
+    bird,
+    perch: stay.perch,
+    from: stay.since,
+    to: @film.size,
+    seeds: stay.seeds,
+    ending,
+  })
+}
