@@ -1,0 +1,61 @@
+// How a bird weighs food against fear.
+import ./birds { Timidity }
+import ./seeds { Energy, Handling }
+
+pub type Hunger = Int where 0 <= it <= 100
+
+// A feeder as one bird sees it. `exposure` is the distance to cover in decimeters, and `menace` is
+// how much further it feels because of a bully.
+pub data Prospect { feeder: Size, energy: Energy, handling: Handling, exposure: u8, menace: u8 = 0 }
+
+// All that a bird brings to a choice, apart from its beak.
+pub data Mood { hunger: Hunger, timidity: Timidity }
+
+pub fn Prospect.food(self) -> Int { 20 * @energy / @handling }
+
+pub fn Mood.fear(self, prospect: Prospect) -> Int {
+  danger = Int(prospect.exposure) + prospect.menace
+  danger * @timidity * (110 - @hunger) / 400
+}
+
+pub fn Mood.appeal(self, prospect: Prospect) -> Int { prospect.food() - @fear(prospect) }
+
+pub fn Mood.dares(self, prospect: Prospect) -> Bool { @appeal(prospect) > 0 }
+
+// A bird goes where food outweighs fear by the most, and stays in cover if it does so nowhere.
+pub fn Mood.choose(self, prospects: [Prospect]) -> Prospect? {
+  claim (result is none) == prospects.all(prospect => prospect.food() <= @fear(prospect))
+  claim if result is some(chosen) {
+    prospects.has(chosen) and prospects.all(other => @appeal(other) <= @appeal(chosen))
+  }
+
+  best = try prospects.max_by(prospect => @appeal(prospect))
+  if @dares(best) { best } else { none }
+}
+
+pub proof fn hunger_makes_bolder(mood: Mood, hunger: Hunger, prospect: Prospect) {
+  require hunger >= mood.hunger
+  claim Mood { ..mood, hunger }.appeal(prospect) >= mood.appeal(prospect)
+}
+
+pub proof fn quicker_is_better(mood: Mood, prospect: Prospect, handling: Handling) {
+  require handling <= prospect.handling
+  claim mood.appeal(Prospect { ..prospect, handling }) >= mood.appeal(prospect)
+}
+
+pub proof fn safer_is_better(mood: Mood, prospect: Prospect, exposure: u8, menace: u8) {
+  require exposure <= prospect.exposure and menace <= prospect.menace
+  claim mood.appeal(Prospect { ..prospect, exposure, menace }) >= mood.appeal(prospect)
+}
+
+// No bird is so timid that it starves in sight of food, within 5 m of cover and with no bully near.
+pub proof fn nobody_starves_for_shyness(timidity: Timidity, prospect: Prospect) {
+  require prospect.exposure <= 50 and prospect.menace == 0
+  require 4 * prospect.energy >= 3 * prospect.handling
+  claim Mood { hunger: 100, timidity }.choose([prospect]) == prospect
+}
+
+// Every seed that a beak can open is as rewarding as that proof requires.
+claim every beak: seeds.Beak {
+  every seed: seeds.Seed { 4 * seed.energy >= 3 * (seeds.handling(beak, seed) else 1) }
+}
