@@ -6,7 +6,13 @@ pub type Hunger = Int where 0 <= it <= 100
 
 // A feeder as one bird sees it. `exposure` is the distance to cover in decimeters, and `menace` is
 // how much further it feels because of a bully.
-pub data Prospect { feeder: Size, energy: Energy, handling: Handling, exposure: u8, menace: u8 = 0 }
+pub data Prospect {
+  feeder: Size,
+  energy: Energy,
+  handling: Handling,
+  exposure: u16,
+  menace: u8 = 0,
+}
 
 // All that a bird brings to a choice, apart from its beak.
 pub data Mood { hunger: Hunger, timidity: Timidity }
@@ -43,7 +49,7 @@ pub proof fn quicker_is_better(mood: Mood, prospect: Prospect, handling: Handlin
   claim mood.appeal(Prospect { ..prospect, handling }) >= mood.appeal(prospect)
 }
 
-pub proof fn safer_is_better(mood: Mood, prospect: Prospect, exposure: u8, menace: u8) {
+pub proof fn safer_is_better(mood: Mood, prospect: Prospect, exposure: u16, menace: u8) {
   require exposure <= prospect.exposure and menace <= prospect.menace
   claim mood.appeal(Prospect { ..prospect, exposure, menace }) >= mood.appeal(prospect)
 }
