@@ -21,7 +21,7 @@ pub fn Prospect.food(self) -> Int { 20 * @energy / @handling }
 
 pub fn Mood.fear(self, prospect: Prospect) -> Int {
   danger = Int(prospect.exposure) + prospect.menace
-  danger * @timidity * (110 - @hunger) / 400
+  danger * @timidity * (110 - @hunger) / 300
 }
 
 pub fn Mood.appeal(self, prospect: Prospect) -> Int { prospect.food() - @fear(prospect) }
@@ -54,9 +54,9 @@ pub proof fn safer_is_better(mood: Mood, prospect: Prospect, exposure: u16, mena
   claim mood.appeal(Prospect { ..prospect, exposure, menace }) >= mood.appeal(prospect)
 }
 
-// No bird is so timid that it starves in sight of food, within 5 m of cover and with no bully near.
+// No bird is so timid that it starves in sight of food, within 4 m of cover and with no bully near.
 pub proof fn nobody_starves_for_shyness(timidity: Timidity, prospect: Prospect) {
-  require prospect.exposure <= 50 and prospect.menace == 0
+  require prospect.exposure <= 40 and prospect.menace == 0
   require 4 * prospect.energy >= 3 * prospect.handling
   claim Mood { hunger: 100, timidity }.choose([prospect]) == prospect
 }

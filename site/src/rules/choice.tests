@@ -3,7 +3,7 @@ const rich_but_open = Prospect { feeder: 1, energy: 10, handling: 3, exposure: 6
 
 test "food and fear, worked by hand" {
   expect sheltered.food() == 40
-  expect Mood { hunger: 60, timidity: 8 }.fear(Prospect { ..sheltered, menace: 30 }) == 46
+  expect Mood { hunger: 60, timidity: 8 }.fear(Prospect { ..sheltered, menace: 30 }) == 61
 }
 
 test "as a timid bird gets hungrier, it leaves cover, and then risks the better food" {

@@ -5,9 +5,9 @@ import ./spot { Spot }
 
 // `grams_held` is the weight of the heaviest bird that can keep its footing.
 pub table Style | label: Str | perches: u8 | scoops: u8 | grams_held: u8 {
-  tray          | "Tray"     | 3           | 3          | 200
-  hopper        | "Hopper"   | 2           | 5          | 100
-  tube          | "Tube"     | 2           | 2          | 30
+  tray          | "Tray"     | 3           | 4          | 200
+  hopper        | "Hopper"   | 2           | 6          | 100
+  tube          | "Tube"     | 2           | 3          | 30
 }
 
 pub data Feeder { spot: Spot, style: Style, seed: Seed }
@@ -32,5 +32,5 @@ test "a tube keeps off a jay that could open its seed" {
   expect tube.handling_for(:admiral) is none
   expect tube.handling_for(:domino) == 5
   expect Feeder { ..tube, style: :hopper }.handling_for(:admiral) == 5
-  expect (tube.capacity(), tube.title(1)) == (70, "Tube B")
+  expect (tube.capacity(), tube.title(1)) == (105, "Tube B")
 }

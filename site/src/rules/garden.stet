@@ -18,9 +18,11 @@ pub Garden is Json
 // Something that can be moved, by its position in one of the garden's lists.
 pub type Piece = feeder(Size) | brush_pile(Size)
 
-// The first garden is the one that most people start with: a tray in the middle of the lawn.
+// The first garden is the one that most people start with, with its feeders out in the open.
 pub fn Garden.first() -> Garden {
-  Garden { feeders: [Feeder { spot: Spot { x: 68, y: 26 }, style: :tray, seed: :sunflower }] }
+  hopper = Feeder { spot: Spot { x: 50, y: 30 }, style: :hopper, seed: :sunflower }
+  tray = Feeder { spot: Spot { x: 86, y: 22 }, style: :tray, seed: :millet }
+  Garden { feeders: [hopper, tray] }
 }
 
 pub fn Garden.pieces(self) -> List<Piece> {

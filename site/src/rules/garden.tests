@@ -6,7 +6,8 @@ test "exposure is the distance to the spruce, until a brush pile is nearer" {
 }
 
 test "a piece can be nudged, but not put on top of another or in the spruce" {
-  var garden = Garden { ..Garden.first(), brush_piles: [Spot { x: 100, y: 26 }] }
+  tray = Feeder { spot: Spot { x: 68, y: 26 }, style: :tray, seed: :sunflower }
+  var garden = Garden { feeders: [tray], brush_piles: [Spot { x: 100, y: 26 }] }
   garden.move(:feeder(0), Spot { x: 69, y: 26 })
   garden.move(:feeder(0), Spot { x: 85, y: 26 })
   garden.move(:feeder(0), Spot { x: 10, y: 5 })

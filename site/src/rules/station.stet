@@ -7,7 +7,6 @@ import ./perches { Perch, Perches, Stay }
 pub type Ending =
   | had_enough
   | feeder_empty
-  | lost_nerve
   | scared_by(Bird)
   | yielded_to(Bird)
   | hawk

@@ -1,0 +1,60 @@
+// A whole morning, which is worked out before it's shown. The same garden on the same day always
+// gives the same morning, so any moment of it can be watched again.
+import random
+import ./birds { Bird }
+import ./clock { last_tick }
+import ./garden { Garden }
+import ./outlook { Outlook, breakfast }
+import ./station { Station, Visit }
+import ./visitor { Visitor, World }
+import ./weather { Forecast }
+
+pub type Morning {
+  pub readonly day: Int,
+  pub readonly garden: Garden,
+  pub readonly forecast: Forecast,
+  pub readonly station: Station,
+  // What each bird was doing at each tick.
+  flocks: List<List<Visitor>>,
+}
+
+pub fn Morning.new(garden: Garden, day: Int) -> Morning {
+  forecast = weather.forecast(day)
+  filled = garden.feeders.map(feeder => feeder.capacity())
+  var world = World { garden, forecast, station: Station(filled), rng: random.new(day) }
+  var flock = Bird.all.map(bird => Visitor.asleep(bird, edit world.rng))
+  var flocks = List<List<Visitor>>()
+  for _ in 0..=last_tick {
+    // Turns go by rank, so a bird that loses its perch takes off in that same tick.
+    for edit visitor in flock { visitor.take_turn(edit world) }
+    world.station.end_tick()
+    flocks.push(flock)
+  }
+
+  Morning { day, garden, forecast, station: world.station, flocks }
+}
+
+pub fn Morning.visitor(self, bird: Bird, tick: Int) -> Visitor { @flocks[tick][Int(bird)] }
+
+pub fn Morning.outlook(self, tick: Int) -> Outlook {
+  Outlook {
+    garden: @garden,
+    perches: @station.film[tick].perches,
+    stock: @station.film[tick].stock,
+    forecast: @forecast,
+    tick,
+  }
+}
+
+// How much of its breakfast a bird has had by this tick. It's only 100 when that's complete.
+pub fn Morning.percent_fed(self, bird: Bird, tick: Int) -> Int {
+  min(100, 100 * @visitor(bird, tick).eaten / breakfast(bird, @forecast.weather))
+}
+
+// A visit goes in the book when it's over, so the book never gets ahead of the window.
+pub fn Morning.visits_until(self, tick: Int) -> List<Visit> {
+  claim every visit in result { @station.visits.has(visit) and visit.to <= tick }
+  claim every visit in @station.visits { visit.to > tick or result.has(visit) }
+
+  @station.visits.filter(visit => visit.to <= tick)
+}

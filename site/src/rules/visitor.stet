@@ -1,0 +1,164 @@
+// One bird's morning: waiting in cover, flying out, feeding and flying back.
+import random { Rng }
+import ./birds { Bird }
+import ./choice { Mood }
+import ./clock { last_tick, ticks_a_minute }
+import ./garden { Garden }
+import ./outlook { Hindrance, Outlook }
+import ./perches { Perch }
+import ./spot { Spot, spruce }
+import ./station { Ending, Station }
+import ./weather { Forecast }
+
+// Everyone leaves the feeders in time to be back in cover when the morning ends.
+const closing_tick = last_tick - 15
+const last_departure = closing_tick - 15
+
+pub type Place = cover(Spot) | perch(Perch)
+
+pub type Errand = to_feed | after_visit(Ending) | turned_back(by: Bird?)
+
+pub data Flight { from: Place, to: Place, left: Int, arrives: Int, errand: Errand }
+
+// A bird keeps the mood that it landed in, so it doesn't lose its nerve with each seed that it
+// eats.
+pub data Bout { perch: Perch, mood: Mood, next_seed: Int, ends: Int }
+
+// A bird in cover with no hindrance is just resting.
+pub data Wait { cover: Spot, until: Int, hindrance: Hindrance? = none }
+
+pub type Activity = waiting(Wait) | flying(Flight) | feeding(Bout)
+
+// `eaten` is in units of energy.
+pub data Visitor { bird: Bird, activity: Activity, eaten: Int = 0 }
+
+// All that the birds share.
+pub data World { garden: Garden, forecast: Forecast, station: Station, rng: Rng }
+
+fn World.outlook(self) -> Outlook {
+  Outlook {
+    garden: @garden,
+    perches: @station.perches,
+    stock: @station.stock,
+    forecast: @forecast,
+    tick: @station.now(),
+  }
+}
+
+fn World.spot_of(self, place: Place) -> Spot {
+  match place {
+    :cover(at) => at
+    :perch(perch) => @garden.feeders[perch.feeder].spot
+  }
+}
+
+pub fn Visitor.asleep(bird: Bird, edit rng: Rng) -> Visitor {
+  Visitor {
+    bird,
+    activity: :waiting(Wait { cover: spruce, until: rng.between(1, 3 * ticks_a_minute) }),
+  }
+}
+
+pub fn Visitor.take_turn(edit self, edit world: World) {
+  now = world.station.now()
+  match copy @activity {
+    :waiting(wait) => if now >= wait.until { @look_out(wait.cover, edit world) }
+    :flying(flight) => if now >= flight.arrives { @arrive(flight, edit world) }
+    :feeding(bout) => @feed(bout, edit world)
+  }
+}
+
+fn Visitor.look_out(edit self, cover: Spot, edit world: World) {
+  now = world.station.now()
+  if now >= last_departure { return }
+
+  until = now + world.rng.between(3, 8)
+  outlook = world.outlook()
+  match outlook.decide(@bird, outlook.mood(@bird, @eaten)) {
+    :stay(hindrance) => @activity = :waiting(Wait { cover, until, hindrance })
+    :go(feeder) => {
+      perch = outlook.perch_for(@bird, feeder) else panic("a bird chose a feeder with no perch")
+      @fly(:cover(cover), :perch(perch), :to_feed, world)
+    }
+  }
+}
+
+fn Visitor.arrive(edit self, flight: Flight, edit world: World) {
+  match flight.to {
+    :perch(perch) => @try_to_land(perch, edit world)
+    :cover(cover) => {
+      rest = world.rng.between(10, if flight.errand == :after_visit(:had_enough) { 40 } else { 20 })
+      @activity = :waiting(Wait { cover, until: world.station.now() + rest })
+    }
+  }
+}
+
+// Things may have changed at the feeder since the bird set out.
+fn Visitor.try_to_land(edit self, aim: Perch, edit world: World) {
+  now = world.station.now()
+  ends = now + world.rng.between(18, 30) * (if @bird.is_bully() { 2 } else { 1 })
+  outlook = world.outlook()
+  mood = outlook.mood(@bird, @eaten)
+  if world.forecast.is_hawk_overhead(now) { return @retreat(aim, :turned_back(none), world) }
+  if @frightened_by(outlook, mood, aim.feeder) is some(bully) {
+    return @retreat(aim, :turned_back(bully), world)
+  }
+
+  perch = outlook.perch_for(@bird, aim.feeder) else aim
+  if world.station.land(@bird, perch) {
+    @activity = :feeding(Bout { perch, mood, next_seed: now + 1, ends })
+  } else {
+    @retreat(aim, :turned_back(world.station.perches.sitter(perch)), world)
+  }
+}
+
+fn Visitor.frightened_by(self, outlook: Outlook, mood: Mood, feeder: Size) -> Bird? {
+  (bully, _) = try outlook.worst_bully(@bird, feeder)
+  if mood.dares(try outlook.prospect(@bird, feeder)) { none } else { bully }
+}
+
+fn Visitor.feed(edit self, bout: Bout, edit world: World) {
+  now = world.station.now()
+  if @reason_to_leave(bout, world.outlook()) is some(ending) {
+    world.station.leave(@bird, ending)
+    @retreat(bout.perch, :after_visit(ending), world)
+  } else if now >= bout.next_seed and world.station.take_seed(@bird) {
+    feeder = world.garden.feeders[bout.perch.feeder]
+    handling = feeder.handling_for(@bird) else panic("a bird chose a feeder that it can't use")
+    @eaten += feeder.seed.energy
+    @activity = :feeding(Bout { ..bout, next_seed: now + handling })
+  }
+}
+
+fn Visitor.reason_to_leave(self, bout: Bout, outlook: Outlook) -> Ending? {
+  if outlook.perches.sitter(bout.perch) is some(sitter) and sitter != @bird {
+    return :yielded_to(sitter)
+  }
+
+  if outlook.forecast.is_hawk_overhead(outlook.tick) { return :hawk }
+  if @frightened_by(outlook, bout.mood, bout.perch.feeder) is some(bully) {
+    return :scared_by(bully)
+  }
+
+  if outlook.tick >= closing_tick { return :morning_over }
+
+  // Nothing else makes a bird go before it has finished the seed that it's opening.
+  if outlook.tick < bout.next_seed { return none }
+  if outlook.stock[bout.perch.feeder] == 0 { return :feeder_empty }
+  is_full = outlook.mood(@bird, @eaten).hunger == 0
+  if is_full or outlook.tick >= bout.ends { :had_enough } else { none }
+}
+
+// A bully goes home to the spruce, unless a hawk gives it no time. The rest go to the nearest
+// cover.
+fn Visitor.retreat(edit self, from: Perch, errand: Errand, world: World) {
+  goes_home = @bird.is_bully() and not world.forecast.is_hawk_overhead(world.station.now())
+  cover = if goes_home { spruce } else { world.garden.nearest_cover(world.spot_of(:perch(from))) }
+  @fly(:perch(from), :cover(cover), errand, world)
+}
+
+fn Visitor.fly(edit self, from: Place, to: Place, errand: Errand, world: World) {
+  left = world.station.now()
+  ticks = 3 + world.spot_of(from).distance(world.spot_of(to)) / 14
+  @activity = :flying(Flight { from, to, left, arrives: left + ticks, errand })
+}
