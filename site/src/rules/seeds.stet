@@ -17,10 +17,10 @@ pub table Seed | label: Str      | energy: Energy | in_a_scoop: u8 {
 pub table Beak | label: Str {
   chisel       | "Chisel"
   probe        | "Probe"
-  scoop        | "Soft bill"
+  scoop        | "Scoop"
   nutcracker   | "Nutcracker"
-  tweezers     | "Tweezers"
-  pick         | "Little pick"
+  tweezers     | "Tweezer"
+  pick         | "Pick"
 }
 
 // This is none if the beak can't manage the seed at all.

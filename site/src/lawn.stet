@@ -1,0 +1,30 @@
+// Everything that stands on the lawn, drawn from the back to the front.
+import ./art/furniture { BrushPile, FeederOnPole }
+import ./art/scenery { Spruce }
+import ./art/stage
+import ./rules/feeders
+import ./rules/garden { Garden }
+import ./rules/spot { Spot, spruce }
+
+pub view Lawn(garden: Garden, stock: [Int]) {
+  <Standing at={spruce}><Spruce/></Standing>
+  for i, piece in garden.pieces().sorted_by(piece => garden.spot_of(piece)?.y else 0) key i {
+    at = garden.spot_of(piece) else continue
+    match piece {
+      :feeder(index) => <Standing at={at} class="feeder">
+        <FeederOnPole
+          feeder={garden.feeders[index]}
+          letter={feeders.letter(index)}
+          seeds_left={stock[index]}
+        />
+      </Standing>
+      :brush_pile(_) => <Standing at={at} class="brush-pile"><BrushPile/></Standing>
+    }
+  }
+}
+
+pub view Standing(at: Spot, children: view(), ...g) {
+  point = stage.point_of(at)
+
+  <g transform="translate({point.x} {point.y})" ...>children()</g>
+}
