@@ -16,6 +16,8 @@
   --fear: #b23a2b;
 }
 
+html { background: var(--wall); }
+
 body {
   background: radial-gradient(90rem 50rem at 35% 20rem, #35493f, var(--wall)) no-repeat var(--wall);
   color: var(--ink);

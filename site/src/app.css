@@ -13,9 +13,21 @@ header { grid-area: title; display: flex; flex-wrap: wrap; gap: 0 1rem; align-it
 h1 { font-size: 1.9rem; font-weight: normal; }
 header p { font: italic 1.1rem var(--font-heading); color: #c9cdb9; }
 
-.window { grid-area: window; }
-.glass { padding: 12px 12px 8px; border-radius: 6px 6px 0 0; background: var(--paint); box-shadow: 0 0 70px #ffe9c822; }
-.glass :global(svg) { display: block; width: 100%; outline: 2px solid #cbbd9f; user-select: none; }
+.window { grid-area: window; padding: 12px 12px 0; border-radius: 6px; background: var(--paint); box-shadow: 0 0 70px #ffe9c822; }
+.glass { position: relative; outline: 2px solid #cbbd9f; user-select: none; }
+.glass :global(svg) { display: block; width: 100%; }
+
+.sill {
+  display: flex;
+  flex-wrap: wrap;
+  gap: 0.5rem;
+  align-items: center;
+  margin: 10px -18px 0;
+  padding: 0.5rem 18px;
+  border-radius: 4px;
+  background: linear-gradient(#faf4e6, #ebe0c8);
+  box-shadow: 0 -1px 0 #d3c6a9, 0 4px 0 #c2b391, 0 10px 16px #0005;
+}
 
 .roster { grid-area: roster; }
 
@@ -25,6 +37,7 @@ aside { grid-area: notes; contain: size; overflow-y: auto; display: flex; flex-d
 @media (max-width: 62rem) {
   main { grid-template: "title" "window" "roster" "notes" "book" / minmax(0, 1fr); padding-inline: 0.6rem; }
   h1 { font-size: 1.6rem; }
-  .glass { padding: 6px; }
+  .window { padding: 6px 6px 0; }
+  .sill { margin-inline: -9px; padding-inline: 9px; }
   aside { contain: none; }
 }

@@ -1,14 +1,21 @@
+import ./arrange/editor
+import ./arrange/handles { Handles }
+import ./arrange/plan
 import ./art/plumage { Portrait }
 import ./art/scenery
 import ./field_guide
 import ./lawn { Lawn }
 import ./rules/birds { Bird }
-import ./rules/garden { Garden }
 
 var followed = Bird.pip
 
+fn follow(bird: Bird) {
+  plan.select(none)
+  @followed = bird
+}
+
 view Page() {
-  garden = Garden.first()
+  garden = plan.arrangement
 
   <main class="light">
     <header>
@@ -21,18 +28,24 @@ view Page() {
           <scenery.Backdrop weather={:mild} daylight={0.0}/>
           <Lawn garden={garden} stock={garden.feeders.map(feeder => feeder.capacity())}/>
         </svg>
+        <Handles/>
       </div>
+      <div class="sill"><editor.Tools/></div>
     </div>
     <div class="roster paper row">
       for bird in Bird.all {
-        <button class="plain" on.click={@followed = bird}>
+        <button class="plain" on.click={follow(bird)}>
           <Portrait bird={bird}/>{bird.label}
         </button>
       }
     </div>
     <aside class="paper">
-      <field_guide.Nameplate bird={@followed}/>
-      <field_guide.Habits bird={@followed}/>
+      if plan.selected is some(piece) {
+        <editor.Editor piece={piece}/>
+      } else {
+        <field_guide.Nameplate bird={@followed}/>
+        <field_guide.Habits bird={@followed}/>
+      }
     </aside>
   </main>
 }

@@ -11,7 +11,7 @@ pub fn Point.new(x: F64, y: F64) -> Point { Point { x, y } }
 
 // The lawn is seen at a slant, so a decimeter toward the window is shorter than one across.
 const back_left = Point(60.0, 350.0)
-const decimeter = Point(7.0, 5.0)
+pub const decimeter = Point(7.0, 5.0)
 
 pub fn point_of(at: Spot) -> Point {
   back_left + Point(F64(at.x) * decimeter.x, F64(at.y) * decimeter.y)

@@ -22,6 +22,10 @@ pub fn Feeder.handling_for(self, bird: Bird) -> Handling? {
   if @holds(bird) { seeds.handling(bird.beak, @seed) } else { none }
 }
 
+pub fn Feeder.suits_a_bully(self) -> Bool {
+  Bird.all.any(bird => bird.is_bully() and @handling_for(bird) is not none)
+}
+
 pub fn letter(index: Int) -> Str { "ABCD"[index..index + 1] }
 
 // A feeder's name goes by its place among the garden's feeders, as in "Tube B".
