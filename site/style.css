@@ -50,3 +50,6 @@ ul, ol { padding: 0; list-style: none; }
 @media (prefers-reduced-motion: reduce) {
   .snowfall, .beating-wing { animation: none; }
 }
+
+.meter { display: block; height: 6px; border-radius: 3px; background: #2e2a241c; overflow: hidden; }
+.meter > span { display: block; height: 100%; background: var(--meter, var(--hungry)); }

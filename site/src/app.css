@@ -10,8 +10,9 @@ main {
 }
 
 header { grid-area: title; display: flex; flex-wrap: wrap; gap: 0 1rem; align-items: baseline; color: var(--paint); }
-h1 { font-size: 1.9rem; font-weight: normal; }
-header p { font: italic 1.1rem var(--font-heading); color: #c9cdb9; }
+h1 { margin-right: auto; font-size: 1.9rem; font-weight: normal; }
+.forecast { font: 1.1rem var(--font-heading); color: #d5d7c4; }
+.start { margin-right: auto; }
 
 .window { grid-area: window; padding: 12px 12px 0; border-radius: 6px; background: var(--paint); box-shadow: 0 0 70px #ffe9c822; }
 .glass { position: relative; outline: 2px solid #cbbd9f; user-select: none; }

@@ -1,51 +1,72 @@
-import ./arrange/editor
-import ./arrange/handles { Handles }
+import ./arrange/editor { Editor, Tools }
 import ./arrange/plan
-import ./art/plumage { Portrait }
-import ./art/scenery
-import ./field_guide
-import ./lawn { Lawn }
-import ./rules/birds { Bird }
-
-var followed = Bird.pip
-
-fn follow(bird: Bird) {
-  plan.select(none)
-  @followed = bird
-}
+import ./field_guide { Habits, Nameplate }
+import ./outside { BeforeDawn, DuringMorning }
+import ./roster { Roster }
+import ./rules/weather
+import ./watch/controls { Controls }
+import ./watch/viewing
 
 view Page() {
-  garden = plan.arrangement
-
   <main class="light">
     <header>
       <h1>"Regulars at the Feeder"</h1>
-      <p>"Can even the smallest get breakfast?"</p>
+      <Forecast
+        day={
+          if viewing.is_watching and viewing.latest is some(latest) {
+            latest.day
+          } else {
+            viewing.next_day
+          }
+        }
+      />
     </header>
-    <div class="window">
-      <div class="glass">
-        <svg viewBox="0 0 960 600" role="img" aria-label="The garden">
-          <scenery.Backdrop weather={:mild} daylight={0.0}/>
-          <Lawn garden={garden} stock={garden.feeders.map(feeder => feeder.capacity())}/>
-        </svg>
-        <Handles/>
-      </div>
-      <div class="sill"><editor.Tools/></div>
-    </div>
-    <div class="roster paper row">
-      for bird in Bird.all {
-        <button class="plain" on.click={follow(bird)}>
-          <Portrait bird={bird}/>{bird.label}
-        </button>
-      }
-    </div>
-    <aside class="paper">
-      if plan.selected is some(piece) {
-        <editor.Editor piece={piece}/>
-      } else {
-        <field_guide.Nameplate bird={@followed}/>
-        <field_guide.Habits bird={@followed}/>
-      }
-    </aside>
+    <GardenWindow/>
+    <Notes/>
+    <Roster class="roster"/>
   </main>
+}
+
+view Forecast(day: Int) {
+  forecast = weather.forecast(day)
+  extra = forecast.weather.appetite_percent - 100
+
+  <p class="forecast">
+    <b>"Morning {day}. "</b>
+    "{forecast.weather.label}, {forecast.weather.celsius} °C."
+    if extra > 0 { " Birds need {extra}% more." }
+    if forecast.hawk_at is not none { " A hawk is about." }
+  </p>
+}
+
+view GardenWindow() {
+  <div class="window" id="window">
+    if viewing.is_watching and viewing.latest is some(latest) {
+      <div class="glass"><DuringMorning of={latest}/></div>
+      <div class="sill"><Controls/></div>
+    } else {
+      <div class="glass"><BeforeDawn/></div>
+      <div class="sill">
+        <button
+          class="primary start"
+          autofocus={viewing.latest is not none}
+          on.click={viewing.start_morning()}
+        >
+          "Watch the morning"
+        </button>
+        <Tools/>
+      </div>
+    }
+  </div>
+}
+
+view Notes() {
+  <aside class="paper" aria-label="Notes" tabindex="-1">
+    if plan.selected is some(piece) {
+      <Editor piece={piece}/>
+    } else {
+      <Nameplate bird={viewing.followed}/>
+      <Habits bird={viewing.followed}/>
+    }
+  </aside>
 }

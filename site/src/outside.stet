@@ -1,0 +1,39 @@
+// What's seen through the glass.
+import ./arrange/handles { Handles }
+import ./arrange/plan
+import ./art/scenery { Backdrop, Snowfall }
+import ./art/stage
+import ./lawn { Lawn }
+import ./rules/clock { last_tick }
+import ./rules/morning { Morning }
+import ./rules/weather
+import ./watch/flock { Flock, Roosting }
+import ./watch/viewing
+
+pub view BeforeDawn() {
+  <Picture day={viewing.next_day} tick={0}>
+    <Lawn
+      garden={plan.arrangement}
+      stock={plan.arrangement.feeders.map(feeder => feeder.capacity())}
+    />
+    <Roosting/>
+  </Picture>
+  <Handles/>
+}
+
+pub view DuringMorning(of: Morning) {
+  <Picture day={of.day} tick={viewing.tick}>
+    <Lawn garden={of.garden} stock={of.station.film[viewing.tick].stock}/>
+    <Flock of={of}/>
+  </Picture>
+}
+
+view Picture(day: Int, tick: Int, children: view()) {
+  forecast = weather.forecast(day)
+
+  <svg viewBox="0 0 {stage.width} {stage.height}" role="img" aria-label="The garden">
+    <Backdrop weather={forecast.weather} daylight={F64(tick) / F64(last_tick)}/>
+    children()
+    if forecast.weather == :snow { <Snowfall/> }
+  </svg>
+}
