@@ -5,6 +5,7 @@ import ./outside { BeforeDawn, DuringMorning }
 import ./roster { Roster }
 import ./rules/weather
 import ./watch/controls { Controls }
+import ./watch/mind { Mind }
 import ./watch/viewing
 
 view Page() {
@@ -64,6 +65,9 @@ view Notes() {
   <aside class="paper" aria-label="Notes" tabindex="-1">
     if plan.selected is some(piece) {
       <Editor piece={piece}/>
+    } else if viewing.is_watching and viewing.latest is some(latest) {
+      <Nameplate bird={viewing.followed}/>
+      <Mind of={latest} bird={viewing.followed} tick={viewing.tick}/>
     } else {
       <Nameplate bird={viewing.followed}/>
       <Habits bird={viewing.followed}/>

@@ -1,23 +1,10 @@
 import test_tabs { BrowserTab, css, open_tab, wait }
+import ../helpers { paused_at, skip_morning }
 import ../rules/garden { Garden }
 
 with test_tabs
 
 fn time(tab: BrowserTab) -> Text { tab.texts(css(".time")).join("") }
-
-pub fn paused_at(tick: Int) -> BrowserTab {
-  tab = open_tab("/")
-  tab.click("Watch the morning")
-  tab.click("Pause")
-  tab.type("Time", "{tick}")
-  tab
-}
-
-pub fn skip_morning(tab: BrowserTab) {
-  tab.click("Watch the morning")
-  tab.click("Skip to 8:00")
-  tab.click("Arrange for tomorrow")
-}
 
 test "a morning plays, pauses, speeds up and stops at eight" {
   tab = open_tab("/")

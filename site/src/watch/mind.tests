@@ -1,0 +1,29 @@
+import test_tabs { css }
+import ../helpers { paused_at }
+
+with test_tabs
+
+test "at dawn, Pip's fear of the hopper outweighs its food" {
+  tab = paused_at(0)
+
+  // The food is 20 × 12 / 6, and the fear is 52 × 8 × (110 - 60) / 300.
+  expect tab.texts(css(".reading")) == ["Hunger 60", "Food 40", "Fear 69"]
+  expect tab.texts(css(".unfit")) == ["Pip can't open these."]
+  expect tab.texts(css(".doing")) == ["Resting in the spruce."]
+  tab.type("Time", "72")
+  expect tab.texts(css(".doing")) == ["Not hungry enough yet to risk the open."]
+  expect tab.texts(css(".hunger")) == ["Hunger 64"]
+}
+
+test "another bird sees the same garden differently" {
+  tab = paused_at(0)
+  tab.click("Mabel")
+  expect tab.texts(css(".reading")) == ["Hunger 60", "Food 80", "Fear 27"]
+  expect tab.texts(css(".unfit")) == ["Mabel is too heavy for it."]
+}
+
+test "a bird can be followed by pressing it in the garden" {
+  tab = paused_at(0)
+  tab.click(css(".bird.admiral"))
+  expect tab.texts(css(".nameplate h2")) == ["Admiral"]
+}
