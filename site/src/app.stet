@@ -6,6 +6,7 @@ import ./roster { Roster }
 import ./rules/weather
 import ./watch/controls { Controls }
 import ./watch/mind { Mind }
+import ./watch/news { News }
 import ./watch/viewing
 
 view Page() {
@@ -68,6 +69,7 @@ view Notes() {
     } else if viewing.is_watching and viewing.latest is some(latest) {
       <Nameplate bird={viewing.followed}/>
       <Mind of={latest} bird={viewing.followed} tick={viewing.tick}/>
+      <News/>
     } else {
       <Nameplate bird={viewing.followed}/>
       <Habits bird={viewing.followed}/>

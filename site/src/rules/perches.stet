@@ -26,10 +26,6 @@ pub fn Perches.sitter(self, perch: Perch) -> Bird? {
   none
 }
 
-pub fn Perches.company_at(self, feeder: Size) -> List<Bird> {
-  Bird.all.filter(bird => @perch_of(bird)?.feeder == feeder)
-}
-
 pub fn Perches.seat(edit self, bird: Bird, stay: Stay) {
   proved require every other, taken in @stays { other == bird or taken.perch != stay.perch }
 

@@ -2,6 +2,7 @@
 import ../arrange/plan
 import ../rules/birds { Bird }
 import ../rules/clock { last_tick }
+import ../rules/meetings
 import ../rules/morning { Morning }
 
 pub table Speed | label: Str | ticks_a_second: F64 {
@@ -24,6 +25,7 @@ pub var seen = 0
 
 pub live tick = @moment.floor().to_int_clamped(0, last_tick)
 pub live is_finished = @seen == last_tick
+pub live near_meetings = if @latest is some(played) { meetings.during(played) } else { [] }
 pub live next_day = (@latest?.day else 0) + 1
 
 task play {
