@@ -31,6 +31,7 @@ h1 { margin-right: auto; font-size: 1.9rem; font-weight: normal; }
 }
 
 .roster { grid-area: roster; }
+.book { grid-area: book; }
 
 /* The notes are as tall as the window, whatever is in them, so the page doesn't jump about. */
 aside { grid-area: notes; contain: size; overflow-y: auto; display: flex; flex-direction: column; gap: 0.8rem; padding: 1rem 1.15rem; }

@@ -1,5 +1,6 @@
 import ./arrange/editor { Editor, Tools }
 import ./arrange/plan
+import ./book/book { Book }
 import ./field_guide { Habits, Nameplate }
 import ./outside { BeforeDawn, DuringMorning }
 import ./roster { Roster }
@@ -26,6 +27,7 @@ view Page() {
     <GardenWindow/>
     <Notes/>
     <Roster class="roster"/>
+    <Book class="book"/>
   </main>
 }
 

@@ -70,3 +70,11 @@ pub fn follow(bird: Bird) {
   plan.select(none)
   @followed = bird
 }
+
+// Winds back to just before something in the book, so that it's seen to happen.
+pub fn replay(bird: Bird, at: Int) {
+  follow(bird)
+  seek(F64(at - 8))
+  (@is_watching, @is_playing, @speed) = (true, true, Speed.gentle)
+  Window.scroll_into_view("window")
+}
