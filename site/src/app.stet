@@ -1,3 +1,4 @@
+import widgets/toasts
 import ./arrange/editor { Editor, Tools }
 import ./arrange/plan
 import ./book/book { Book }
@@ -28,6 +29,7 @@ view Page() {
     <Notes/>
     <Roster class="roster"/>
     <Book class="book"/>
+    <toasts.ToastList/>
   </main>
 }
 

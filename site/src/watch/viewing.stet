@@ -1,7 +1,10 @@
 // The morning that's being watched, or that was watched last, and how far it has got.
+import storage
+import widgets/toasts
 import ../arrange/plan
 import ../rules/birds { Bird }
 import ../rules/clock { last_tick }
+import ../rules/journal { Entry, Journal }
 import ../rules/meetings
 import ../rules/morning { Morning }
 
@@ -11,22 +14,27 @@ pub table Speed | label: Str | ticks_a_second: F64 {
   rushed        | "10×"      | 60.0
 }
 
-pub var latest: Morning? = none
+live saved =
+  storage.slot("journal", Journal {}, on.outside_change: if not @is_watching { turn_to_last_day() })
+
+pub live history = @saved.value
+
+pub var latest: Morning? = @saved.value.replay(@saved.value.entries.size)
 pub var is_watching = false
 pub var is_playing = false
 pub var speed = Speed.gentle
 pub var followed = Bird.pip
 
 // This counts ticks, and has a fraction so that flights are smooth.
-pub var moment = 0.0
+pub var moment = F64(last_tick)
 
 // The furthest tick that has been reached, which stays put when the morning is wound back.
-pub var seen = 0
+pub var seen = last_tick
 
 pub live tick = @moment.floor().to_int_clamped(0, last_tick)
 pub live is_finished = @seen == last_tick
 pub live near_meetings = if @latest is some(played) { meetings.during(played) } else { [] }
-pub live next_day = (@latest?.day else 0) + 1
+pub live next_day = @history.next_day()
 
 task play {
   run while @is_playing
@@ -50,9 +58,29 @@ pub fn start_morning() {
 
 pub fn seek(to: F64) {
   @moment = to.clamp(0.0, F64(last_tick))
+  if @tick == last_tick {
+    @is_playing = false
+    if not @is_finished { write_up() }
+  }
+
   @seen = max(@seen, @tick)
-  if @tick == last_tick { @is_playing = false }
 }
+
+fn write_up() {
+  played = @latest else return
+  (day, entry) = (played.day, Entry(played))
+  if not @saved.change(it => it.write(day, entry)) {
+    toasts.show("Another tab has already written morning {day} in the book.")
+  }
+}
+
+// Opens a morning that's in the book, at its end.
+fn turn_to(day: Int) {
+  @latest = @history.replay(day)
+  (@moment, @seen, @is_playing) = (F64(last_tick), last_tick, false)
+}
+
+fn turn_to_last_day() { turn_to(@next_day - 1) }
 
 pub fn play_or_pause() {
   if @tick == last_tick { @moment = 0.0 }
@@ -62,7 +90,7 @@ pub fn play_or_pause() {
 pub fn set_speed(chosen: Speed) { @speed = chosen }
 
 pub fn back_to_arranging() {
-  seek(F64(last_tick))
+  turn_to_last_day()
   @is_watching = false
 }
 

@@ -1,0 +1,99 @@
+// What the book keeps of each morning, once it's over.
+import json { Json }
+import ./birds { Bird }
+import ./clock { last_tick }
+import ./feeders { Style }
+import ./garden { Garden }
+import ./meetings { Meeting }
+import ./morning { Morning }
+import ./seeds { Seed }
+
+// One bird's morning at one feeder.
+pub data Helping { style: Style, seed: Seed, visits: u16, seeds: u16 }
+
+// One bird's whole morning. `gave_way_to` has a bird once for each time.
+pub data Tally { bird: Bird, is_fed: Bool, helpings: List<Helping>, gave_way_to: List<Bird> }
+
+// The garden is enough to play the morning again.
+pub data Entry { garden: Garden, tallies: List<Tally> }
+
+// The first entry is for day 1.
+pub data Journal { entries: List<Entry> = [] }
+pub Journal is Json
+
+pub fn Entry.new(of: Morning) -> Entry {
+  met = meetings.during(of)
+  Entry { garden: of.garden, tallies: Bird.all.map(bird => Tally(of, bird, met)) }
+}
+
+fn Tally.new(of: Morning, bird: Bird, met: [Meeting]) -> Tally {
+  var helpings = List<Helping>()
+  for index, feeder in of.garden.feeders {
+    visits = of.station.visits.filter(visit => visit.bird == bird and visit.perch.feeder == index)
+    if visits.is_empty() { continue }
+    helpings.push(Helping {
+      style: feeder.style,
+      seed: feeder.seed,
+      visits: u16(visits.size),
+      seeds: u16(visits.sum(visit => visit.seeds)),
+    })
+  }
+
+  gave_way_to = met.filter(it => it.bird == bird and it.kind != :just_missed).map(it => it.other)
+  Tally { bird, is_fed: of.percent_fed(bird, last_tick) == 100, helpings, gave_way_to }
+}
+
+pub fn Entry.has_fed(self, bird: Bird) -> Bool {
+  @tallies.any(tally => tally.bird == bird and tally.is_fed)
+}
+
+pub fn Entry.hungry(self) -> List<Bird> { Bird.all.filter(bird => not @has_fed(bird)) }
+
+pub fn Journal.next_day(self) -> Int { @entries.size + 1 }
+
+// Returns false unless that's the next day, so no morning is counted twice or written over.
+pub fn Journal.write(edit self, day: Int, entry: Entry) -> Bool {
+  claim result == (day == old @entries.size + 1)
+  claim @entries == if result { old @entries + [entry] } else { old @entries }
+
+  if day != @next_day() { return false }
+  @entries.push(entry)
+  true
+}
+
+pub fn Journal.replay(self, day: Int) -> Morning? {
+  Morning((try @entries.get(day - 1)).garden, day)
+}
+
+// All that the book knows of one bird. Its favorite seed is the one that has fed it most, and its
+// favorite feeder is the kind that it has visited most.
+pub data Profile {
+  visits: Int,
+  breakfasts: Int,
+  favorite_seed: Seed?,
+  favorite_style: Style?,
+  nemesis: Bird?,
+}
+
+pub fn Journal.profile(self, bird: Bird) -> Profile {
+  tallies = @entries.flat_map(entry => entry.tallies.filter(tally => tally.bird == bird))
+  helpings = tallies.flat_map(tally => tally.helpings)
+  rivals = tallies.flat_map(tally => tally.gave_way_to)
+  Profile {
+    visits: helpings.sum(helping => Int(helping.visits)),
+    breakfasts: tallies.count(tally => tally.is_fed),
+    favorite_seed: foremost(Seed.all, seed => {
+      helpings.filter(it => it.seed == seed).sum(it => Int(it.seeds) * seed.energy)
+    }),
+    favorite_style: foremost(Style.all, style => {
+      helpings.filter(it => it.style == style).sum(it => Int(it.visits))
+    }),
+    nemesis: foremost(Bird.all, other => rivals.count(rival => rival == other)),
+  }
+}
+
+// The choice with the highest score, if any has scored at all.
+fn foremost<T: Copy>(choices: [T], score: fn(T) -> Int) -> T? {
+  best = try choices.max_by(choice => score(choice))
+  if score(best) > 0 { best } else { none }
+}
