@@ -35,6 +35,7 @@ h1 { margin-right: auto; font-size: 1.9rem; font-weight: normal; }
 
 /* The notes are as tall as the window, whatever is in them, so the page doesn't jump about. */
 aside { grid-area: notes; contain: size; overflow-y: auto; display: flex; flex-direction: column; gap: 0.8rem; padding: 1rem 1.15rem; }
+.welcome { display: grid; gap: 0.4rem; padding-bottom: 0.8rem; border-bottom: 1px solid var(--rule); line-height: 1.35; }
 
 @media (max-width: 62rem) {
   main { grid-template: "title" "window" "roster" "notes" "book" / minmax(0, 1fr); padding-inline: 0.6rem; }

@@ -2,9 +2,11 @@ import widgets/toasts
 import ./arrange/editor { Editor, Tools }
 import ./arrange/plan
 import ./book/book { Book }
+import ./book/verdict { Advice, Verdict }
 import ./field_guide { Habits, Nameplate }
 import ./outside { BeforeDawn, DuringMorning }
 import ./roster { Roster }
+import ./rules/clock { last_tick }
 import ./rules/weather
 import ./watch/controls { Controls }
 import ./watch/mind { Mind }
@@ -71,12 +73,28 @@ view Notes() {
     if plan.selected is some(piece) {
       <Editor piece={piece}/>
     } else if viewing.is_watching and viewing.latest is some(latest) {
-      <Nameplate bird={viewing.followed}/>
-      <Mind of={latest} bird={viewing.followed} tick={viewing.tick}/>
-      <News/>
+      if viewing.tick == last_tick {
+        <Verdict of={latest}/>
+      } else {
+        <Nameplate bird={viewing.followed}/>
+        <Mind of={latest} bird={viewing.followed} tick={viewing.tick}/>
+        <News/>
+      }
     } else {
+      if viewing.latest is none { <Welcome/> }
       <Nameplate bird={viewing.followed}/>
       <Habits bird={viewing.followed}/>
+      if viewing.latest is some(latest) { <Advice of={latest} bird={viewing.followed}/> }
     }
   </aside>
+}
+
+view Welcome() {
+  <div class="welcome">
+    <h2>"Breakfast for everyone?"</h2>
+    <p>
+      "Twelve birds are waking in the spruce. Each will weigh your seed against the bullies and the distance to cover."
+    </p>
+    <p>"Drag a feeder to move it, or press it to change its seed. Then watch who comes."</p>
+  </div>
 }

@@ -1,4 +1,6 @@
+import json
 import test_tabs { BrowserTab, open_tab }
+import ./rules/garden { Garden }
 
 pub fn paused_at(tick: Int) -> BrowserTab {
   tab = open_tab("/")
@@ -12,4 +14,10 @@ pub fn skip_morning(tab: BrowserTab) {
   tab.click("Watch the morning")
   tab.click("Skip to 8:00")
   tab.click("Arrange for tomorrow")
+}
+
+pub fn open_with(layout: Garden) -> BrowserTab {
+  tab = open_tab("/")
+  tab.store(:local, "garden", json.encode(layout))
+  tab
 }

@@ -1,23 +1,5 @@
-import ./feeders { Feeder, Style }
-import ./seeds { Seed }
+import ./samples { feeder, kind_garden }
 import ./spot { Spot }
-
-fn feeder(x: Int, y: Int, style: Style, seed: Seed) -> Feeder {
-  Feeder { spot: Spot.nearest_to(x, y), style, seed }
-}
-
-// The bullies are drawn off to the peanuts, and the small birds have safflower beside the spruce.
-pub fn kind_garden() -> Garden {
-  Garden {
-    feeders: [
-      feeder(24, 4, :tray, :safflower),
-      feeder(30, 42, :tube, :peanuts),
-      feeder(118, 20, :hopper, :nyjer),
-      feeder(82, 20, :hopper, :peanuts),
-    ],
-    brush_piles: [Spot { x: 48, y: 40 }, Spot { x: 100, y: 20 }],
-  }
-}
 
 test "Pip goes hungry in the first garden" {
   expect Morning(Garden.first(), 1).percent_fed(:pip, last_tick) < 100

@@ -1,0 +1,56 @@
+// How a morning turned out, and what might be tried for those who went hungry.
+import ../art/plumage { Portrait }
+import ../rules/birds { Bird }
+import ../rules/morning { Morning }
+import ../rules/obstacles { Obstacle, main_obstacle }
+
+fn advice(obstacle: Obstacle) -> Text {
+  match obstacle {
+    :nothing_suits => "Found nothing to eat. Try another seed, or another kind of feeder."
+    :seed_gone => "The seed ran out. A hopper holds the most, or hang a second feeder."
+    :too_exposed => "The food was too far from cover. Pile some brush right beside it."
+    :bullied_by(bully) =>
+      "Kept away by {bully.label}. Offer something that he can't use, well away from where he eats."
+    :crowded =>
+      "Always last in line for a perch. Tempt the others elsewhere with a seed that they like more."
+    :slow_seed => "Spent too long opening each seed. Find one that's more food for the work."
+  }
+}
+
+// One bird's share of the verdict, if it went hungry.
+pub view Advice(of: Morning, bird: Bird) {
+  if main_obstacle(of, bird) is some(obstacle) {
+    <p class="advice"><b>"Hungry on morning {of.day}. "</b>{advice(obstacle)}</p>
+  }
+}
+
+pub view Verdict(of: Morning) {
+  // The lowest ranks come first, since they're the ones to worry about.
+  live groups = Bird.all.reversed().group_by(bird => main_obstacle(of, bird))
+  live fed = copy @groups.get(none) else []
+
+  if @fed.size == Bird.all.size {
+    <h2 class="verdict">"Everyone had breakfast"</h2>
+    <div class="full-house">
+      for bird in Bird.all { <Portrait bird={bird}/> }
+    </div>
+    <p>
+      "All twelve are fed, from Admiral right down to Pip. Will this garden hold up all week, through snow, a hawk and bitter cold?"
+    </p>
+  } else {
+    <h2 class="verdict">
+      if @fed.has(:pip) { "Pip had breakfast, but…" } else { "Pip went hungry" }
+    </h2>
+    <ul class="hungry">
+      for found, birds in @groups key found {
+        obstacle = found else continue
+        <li>
+          <div class="faces">
+            for bird in birds { <Portrait bird={bird}/> }
+          </div>
+          <p><b>"{birds.map(bird => "{bird.label}").join(", ")}. "</b>{advice(obstacle)}</p>
+        </li>
+      }
+    </ul>
+  }
+}

@@ -1,0 +1,62 @@
+// Why a bird went hungry, judged by what cost it the most of its morning.
+import ./birds { Bird }
+import ./clock { last_tick }
+import ./morning { Morning }
+import ./outlook { Hindrance }
+import ./seeds { Seed }
+import ./visitor { Errand }
+
+pub type Obstacle = nothing_suits | seed_gone | too_exposed | bullied_by(Bird) | crowded | slow_seed
+
+// This is none for a bird that had its breakfast.
+pub fn main_obstacle(of: Morning, bird: Bird) -> Obstacle? {
+  if of.percent_fed(bird, last_tick) == 100 { return none }
+
+  var ticks_lost = Map<Obstacle, Int>()
+  ticks_lost[:slow_seed] = ticks_lost_to_slow_seed(of, bird)
+
+  // The rest that follows a flight is put down to whatever caused the flight.
+  var cause: Obstacle? = none
+  for tick in 0..=last_tick {
+    match of.visitor(bird, tick).activity {
+      :feeding(_) => cause = none
+      :flying(flight) => cause = behind_flight(flight.errand)
+      :waiting(wait) => if wait.hindrance is some(hindrance) { cause = behind_wait(hindrance) }
+    }
+
+    if cause is some(obstacle) { ticks_lost.get_or_insert(obstacle, 0) += 1 }
+  }
+
+  ticks_lost.keys().max_by(obstacle => ticks_lost.get(obstacle) else 0)
+}
+
+fn behind_flight(errand: Errand) -> Obstacle? {
+  match errand {
+    :turned_back(some(other)) | :after_visit(:yielded_to(other) | :scared_by(other)) => {
+      if other.is_bully() { :bullied_by(other) } else { :crowded }
+    }
+    :after_visit(:feeder_empty) => :seed_gone
+    else => none
+  }
+}
+
+fn behind_wait(hindrance: Hindrance) -> Obstacle? {
+  match hindrance {
+    :nothing_suits => :nothing_suits
+    :seed_gone => :seed_gone
+    :too_exposed => :too_exposed
+    :afraid_of(bully) => :bullied_by(bully)
+    :no_perch => :crowded
+    :content | :hawk => none
+  }
+}
+
+// How much sooner the bird would have eaten what it did, with the best seed for its beak.
+fn ticks_lost_to_slow_seed(of: Morning, bird: Bird) -> Int {
+  perched = of.station.visits.filter(it => it.bird == bird).sum(it => Int(it.to) - it.from)
+  eaten = of.visitor(bird, last_tick).eaten
+  needed = Seed.all.filter_map(
+    seed => seeds.handling(bird.beak, seed).map(ticks => eaten * ticks / seed.energy)
+  )
+  perched - (needed.min() else panic("every beak has a food"))
+}
