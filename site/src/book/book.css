@@ -1,5 +1,5 @@
 section { min-height: 18rem; margin-top: 0.6rem; padding: 1.1rem 1.5rem 1.5rem; border-left: 14px solid #7d2f26; }
-header { display: flex; flex-wrap: wrap; gap: 0.4rem 2rem; align-items: baseline; justify-content: space-between; }
+header { margin-bottom: 1rem; display: flex; flex-wrap: wrap; gap: 0.4rem 2rem; align-items: baseline; justify-content: space-between; }
 h2 { font-size: 1.8rem; font-style: italic; font-weight: normal; }
 .blank { padding: 3.5rem 1rem; font: italic 1.2rem var(--font-heading); color: var(--faint-ink); text-align: center; }
 

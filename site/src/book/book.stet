@@ -2,15 +2,17 @@
 import widgets/tabs
 import ../watch/viewing
 import ./log { MeetingLog, VisitLog }
+import ./regulars { Regulars }
 import ./timeline { Timeline }
 
 table Chapter | label: Str {
+  favorites   | "Favorites"
   visits      | "Visits"
   meetings    | "Near meetings"
 }
 
 pub view Book(...section) {
-  var chapter = Chapter.visits
+  var chapter = Chapter.favorites
 
   <section class="paper" aria-labelledby="book-title" ...>
     <header>
@@ -26,19 +28,27 @@ pub view Book(...section) {
       </tabs.Tabs>
     </header>
     <tabs.Panel id="book" class="stack">
-      if viewing.latest is some(latest) {
-        match @chapter {
-          :visits => {
-            <Timeline of={latest} until={viewing.seen}/>
-            <VisitLog of={latest} key={latest.day}/>
-          }
-          :meetings => <MeetingLog of={latest} key={latest.day}/>
-        }
-      } else {
-        <p class="blank">
-          "These pages are blank. Watch a morning, and whoever comes will be written in."
-        </p>
-      }
+      <Pages chapter={@chapter}/>
     </tabs.Panel>
   </section>
+}
+
+view Pages(chapter: Chapter) {
+  if viewing.latest is some(latest) {
+    match chapter {
+      :visits => {
+        <Timeline of={latest} until={viewing.seen}/>
+        <VisitLog of={latest} key={latest.day}/>
+      }
+      :meetings => <MeetingLog of={latest} key={latest.day}/>
+      _ if viewing.history.entries.is_empty() => <p class="blank">
+        "This page is written up at 8:00."
+      </p>
+      :favorites => <Regulars history={viewing.history}/>
+    }
+  } else {
+    <p class="blank">
+      "These pages are blank. Watch a morning, and whoever comes will be written in."
+    </p>
+  }
 }
