@@ -74,7 +74,7 @@ view Notes() {
       <Editor piece={piece}/>
     } else if viewing.is_watching and viewing.latest is some(latest) {
       if viewing.tick == last_tick {
-        <Verdict of={latest}/>
+        <Verdict of={latest} history={viewing.history}/>
       } else {
         <Nameplate bird={viewing.followed}/>
         <Mind of={latest} bird={viewing.followed} tick={viewing.tick}/>

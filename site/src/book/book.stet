@@ -2,6 +2,7 @@
 import widgets/tabs
 import ../watch/viewing
 import ./log { MeetingLog, VisitLog }
+import ./mornings { Mornings }
 import ./regulars { Regulars }
 import ./timeline { Timeline }
 
@@ -9,6 +10,7 @@ table Chapter | label: Str {
   favorites   | "Favorites"
   visits      | "Visits"
   meetings    | "Near meetings"
+  mornings    | "Mornings"
 }
 
 pub view Book(...section) {
@@ -45,6 +47,7 @@ view Pages(chapter: Chapter) {
         "This page is written up at 8:00."
       </p>
       :favorites => <Regulars history={viewing.history}/>
+      :mornings => <Mornings history={viewing.history}/>
     }
   } else {
     <p class="blank">

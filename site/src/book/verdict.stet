@@ -1,8 +1,11 @@
 // How a morning turned out, and what might be tried for those who went hungry.
 import ../art/plumage { Portrait }
 import ../rules/birds { Bird }
+import ../rules/journal { Journal }
 import ../rules/morning { Morning }
 import ../rules/obstacles { Obstacle, main_obstacle }
+import ../rules/ribbons { Ribbon }
+import ./mornings { Rosette }
 
 fn advice(obstacle: Obstacle) -> Text {
   match obstacle {
@@ -24,7 +27,7 @@ pub view Advice(of: Morning, bird: Bird) {
   }
 }
 
-pub view Verdict(of: Morning) {
+pub view Verdict(of: Morning, history: Journal) {
   // The lowest ranks come first, since they're the ones to worry about.
   live groups = Bird.all.reversed().group_by(bird => main_obstacle(of, bird))
   live fed = copy @groups.get(none) else []
@@ -52,5 +55,8 @@ pub view Verdict(of: Morning) {
         </li>
       }
     </ul>
+  }
+  for ribbon in Ribbon.all {
+    if ribbon.day_won(history) == of.day { <Rosette ribbon={ribbon} day_won={of.day}/> }
   }
 }

@@ -34,9 +34,7 @@ pub view Controls() {
   <button
     class="onward"
     class.primary={viewing.is_finished}
-    on.click={
-      if viewing.is_finished { viewing.back_to_arranging() } else { viewing.seek(F64(last_tick)) }
-    }
+    on.click={if viewing.is_finished { viewing.back_to_arranging() } else { viewing.skip_to_end() }}
   >
     if viewing.is_finished { "Arrange for tomorrow" } else { "Skip to 8:00" }
   </button>

@@ -66,6 +66,8 @@ pub fn seek(to: F64) {
   @seen = max(@seen, @tick)
 }
 
+pub fn skip_to_end() { seek(F64(last_tick)) }
+
 fn write_up() {
   played = @latest else return
   (day, entry) = (played.day, Entry(played))
@@ -104,5 +106,20 @@ pub fn replay(bird: Bird, at: Int) {
   follow(bird)
   seek(F64(at - 8))
   (@is_watching, @is_playing, @speed) = (true, true, Speed.gentle)
+  Window.scroll_into_view("window")
+}
+
+// A morning that's left part of the way through goes on unwatched, and is written up all the same.
+pub fn watch_again(day: Int) {
+  skip_to_end()
+  turn_to(day)
+  replay(@followed, 0)
+}
+
+pub fn restore_garden(day: Int) {
+  skip_to_end()
+  back_to_arranging()
+  plan.select(none)
+  plan.adopt(@history.entries[day - 1].garden)
   Window.scroll_into_view("window")
 }

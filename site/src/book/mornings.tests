@@ -1,0 +1,50 @@
+import test_tabs { css, open_tab }
+import ../helpers { open_with, skip_morning }
+import ../rules/samples { kind_garden }
+
+with test_tabs
+
+test "a poor morning is listed, and wins nothing" {
+  tab = open_tab("/")
+  skip_morning(tab)
+  tab.click("Mornings")
+  expect tab.texts(css("tbody td"))[..5] == [
+    "1",
+    "Mild",
+    "sunflower hopper, millet tray, 0 brush piles",
+    "3",
+    "Spangle, Rufus, Hazel, Domino, Topsy, Quiff, Soot, Penny, Pip",
+  ]
+  expect (tab.count(css(".ribbon")), tab.count(css(".won"))) == (4, 0)
+}
+
+test "a week in a kind garden wins each ribbon on its day" {
+  tab = open_with(kind_garden())
+  for _ in 0..7 { skip_morning(tab) }
+  tab.click("Mornings")
+  expect tab.texts(css(".won small")) == [1, 1, 5, 7].map(day => "Won on morning {day}.")
+}
+
+test "watching an old morning in the middle of a new one loses neither, and adds none" {
+  tab = open_tab("/")
+  skip_morning(tab)
+  tab.click("Pile brush")
+  tab.click("Watch the morning")
+  tab.click("Mornings")
+  tab.click("Watch morning 1")
+  expect tab.texts(css(".forecast b")) == ["Morning 1."] and tab.count(css(".brush-pile")) == 0
+  tab.type("Time", "720")
+  tab.click("Arrange for tomorrow")
+  expect tab.texts(css(".forecast b")) == ["Morning 3."] and tab.count(css(".brush-pile")) == 1
+}
+
+test "an old garden can be restored, and that can be undone" {
+  tab = open_tab("/")
+  skip_morning(tab)
+  tab.click("Hang a feeder")
+  tab.click("Mornings")
+  tab.click("Restore morning 1's garden")
+  expect tab.count(css(".feeder")) == 2
+  tab.click("Undo")
+  expect tab.count(css(".feeder")) == 3
+}
