@@ -31,6 +31,7 @@ small, .muted { color: var(--faint-ink); }
 ul, ol { padding: 0; list-style: none; }
 
 .paper {
+  --background: var(--paper);
   background: var(--paper);
   border-radius: 6px;
   box-shadow: 0 8px 24px #0005;
@@ -40,6 +41,10 @@ ul, ol { padding: 0; list-style: none; }
 .seed-icon { flex: none; width: 1.4rem; }
 .style-icon { width: 3.6rem; }
 .feeder-letter { font: bold 14px var(--font-heading); fill: var(--ink); text-anchor: middle; }
+
+@media (max-width: 40rem) {
+  .feeder-tag > * { scale: 1.7; }
+}
 
 .snowfall { animation: fall 14s linear infinite; pointer-events: none; }
 .beating-wing { transform-origin: 0 -18px; animation: beat 0.11s ease-in-out infinite alternate; }

@@ -2,7 +2,8 @@ main {
   display: grid;
   grid-template: "title title" "window notes" "roster roster" "book book" / minmax(0, 1fr) 22.5rem;
   gap: 0.9rem 1.25rem;
-  max-width: 82rem;
+  /* On a short screen, the window narrows until its sill is in view. */
+  max-width: clamp(64rem, (100vh - 11rem) * 1.6 + 28rem, 88rem);
   margin: auto;
   padding: 0.9rem 1.5rem 3rem;
   background: none;
@@ -43,4 +44,9 @@ aside { grid-area: notes; contain: size; overflow-y: auto; display: flex; flex-d
   .window { padding: 6px 6px 0; }
   .sill { margin-inline: -9px; padding-inline: 9px; }
   aside { contain: none; }
+  main.notes-first { grid-template-areas: "title" "window" "notes" "roster" "book"; }
+}
+
+@media (max-width: 40rem) {
+  .start { flex: 1 0 60%; }
 }

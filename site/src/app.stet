@@ -14,7 +14,7 @@ import ./watch/news { News }
 import ./watch/viewing
 
 view Page() {
-  <main class="light">
+  <main class="light" class.notes-first={plan.selected is not none}>
     <header>
       <h1>"Regulars at the Feeder"</h1>
       <Forecast

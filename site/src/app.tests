@@ -1,4 +1,5 @@
 import test_tabs { css, open_tab }
+import ./helpers { skip_morning }
 
 with test_tabs
 
@@ -15,4 +16,14 @@ test "choosing a regular shows its rank, and how long its beak takes over each s
     "Sunflower 15 s", "Hulled hearts 10 s", "Safflower 10 s", "Peanuts 1 min", "Millet 15 s",
     "Nyjer can't",
   ]
+}
+
+test "the page fits a phone" {
+  tab = open_tab("/")
+  tab.resize(360, 740)
+  skip_morning(tab)
+  for control in ["Hang a feeder", "Visits", "Near meetings", "Mornings", "Watch the morning"] {
+    tab.click(control)
+    expect not tab.overflows_horizontally(css("html"))
+  }
 }

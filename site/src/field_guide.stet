@@ -2,6 +2,7 @@
 import ./art/furniture { SeedIcon }
 import ./art/plumage { Portrait }
 import ./rules/birds { Bird }
+import ./rules/choice
 import ./rules/clock
 import ./rules/seeds { Seed }
 
@@ -62,9 +63,16 @@ pub view Habits(bird: Bird) {
         <li class.muted={ticks is none}>
           <SeedIcon seed={seed}/>
           "{seed.label} "
+          if ticks is some(it) {
+            food = choice.food_value(seed.energy, it)
+            <span class="meter" role="img" aria-label="Food {food}">
+              <span style.width="{100 * food / choice.best_food}%"></span>
+            </span>
+          }
           <b>{ticks.map(it => clock.length_of_time(it)) else "can't"}</b>
         </li>
       }
     </ul>
+    <small>"A longer bar means more food for the work."</small>
   </div>
 }

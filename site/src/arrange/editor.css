@@ -24,3 +24,7 @@ h3 small, .spare { font-weight: normal; }
 .customers li { display: flex; gap: 0.3rem; align-items: center; font-size: 0.85rem; line-height: 1.1; }
 .customers small { display: block; }
 .refill { font-size: 0.85rem; }
+
+@media (max-width: 40rem) {
+  .add { order: 1; flex: 1; }
+}

@@ -14,10 +14,20 @@ pub view Tools() {
   spare_feeders = max_feeders - plan.arrangement.feeders.size
   spare_piles = max_brush_piles - plan.arrangement.brush_piles.size
 
-  <button aria-label="Hang a feeder" disabled={spare_feeders == 0} on.click={plan.add_feeder()}>
+  <button
+    class="add"
+    aria-label="Hang a feeder"
+    disabled={spare_feeders == 0}
+    on.click={plan.add_feeder()}
+  >
     <Icon name={icons.plus}/>"Hang a feeder" <small class="spare">"{spare_feeders} left"</small>
   </button>
-  <button aria-label="Pile brush" disabled={spare_piles == 0} on.click={plan.add_brush_pile()}>
+  <button
+    class="add"
+    aria-label="Pile brush"
+    disabled={spare_piles == 0}
+    on.click={plan.add_brush_pile()}
+  >
     <Icon name={icons.plus}/>"Pile brush" <small class="spare">"{spare_piles} left"</small>
   </button>
   <button class="ghost" disabled={not plan.can_undo} on.click={plan.take_back()}>

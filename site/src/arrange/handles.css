@@ -10,3 +10,7 @@
 .tape line { stroke: #55679788; stroke-width: 2.5; stroke-dasharray: 0 8; stroke-linecap: round; }
 .tape text { font: italic 17px var(--font-heading); fill: #3c4b75; text-anchor: middle; }
 .bully-ring { fill: #b23a2b0f; stroke: #b23a2b66; stroke-width: 1.5; }
+
+@media (max-width: 40rem) {
+  .tape text { font-size: 26px; }
+}

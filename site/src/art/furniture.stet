@@ -58,7 +58,7 @@ pub view FeederOnPole(feeder: Feeder, letter: Str, seeds_left: Int) {
     seed={feeder.seed}
     fullness={F64(seeds_left) / F64(feeder.capacity())}
   />
-  <g transform="translate({pole} -34)">
+  <g class="feeder-tag" transform="translate({pole} -34)">
     <circle r="11" fill="#fdf6e6" stroke="#7d5b3f" stroke-width="1.5"/>
     <text class="feeder-letter" y="5">{letter}</text>
   </g>
@@ -124,23 +124,23 @@ view Glass(half_width: Int, top: Int, seed: Seed, fullness: F64) {
 
 pub view BrushPile() {
   <ellipse cy="2" rx="70" ry="10" fill="#b7c4e2" opacity="0.6"/>
-  <path d="M-60 2 Q-44 -40 0 -42 Q44 -40 60 2 Q0 10 -60 2 Z" fill="#4a3a30"/>
+  <path d="M-60 2 Q-44 -40 0 -42 Q44 -40 60 2 Q0 10 -60 2 Z" fill="#85705c"/>
   <g fill="none" stroke-linecap="round">
     <path
       d="M-54 -6 Q-36 -26 -14 -24 M12 -30 Q38 -28 54 -6 M-16 -6 Q4 -18 26 -6"
-      stroke="#3c6a58"
+      stroke="#5c8672"
       stroke-width="13"
       stroke-dasharray="2 3"
       stroke-linecap="butt"
     />
     <path
       d="M-66 0 L24 -46 M64 2 L-28 -46 M-44 4 L56 -30 M40 5 L-58 -28"
-      stroke="#8a6748"
+      stroke="#9a7b5c"
       stroke-width="4"
     />
     <path
       d="M-22 3 L4 -58 M-2 -44 L-12 -56 M18 4 L-44 -44 M-52 -12 L-70 -20 M44 -26 L50 -44 M48 -10 L70 -16 M-8 2 L40 -42"
-      stroke="#a98561"
+      stroke="#ab8f70"
       stroke-width="2.4"
     />
     <path

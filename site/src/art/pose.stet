@@ -26,12 +26,12 @@ table roosts(bird: Bird) -> (Point, Point) {
   :mabel   => (Point(-44.0, -28.0), Point(-76.0, 8.0))
   :bishop  => (Point(40.0, -166.0), Point(-54.0, -22.0))
   :hazel   => (Point(-12.0, -158.0), Point(-20.0, -26.0))
-  :domino  => (Point(-56.0, -112.0), Point(72.0, 4.0))
-  :topsy   => (Point(6.0, -106.0), Point(54.0, -20.0))
-  :quiff   => (Point(62.0, -112.0), Point(-38.0, 4.0))
-  :soot    => (Point(24.0, 8.0), Point(-4.0, 12.0))
-  :penny   => (Point(10.0, -54.0), Point(34.0, 4.0))
-  :pip     => (Point(72.0, -56.0), Point(16.0, -22.0))
+  :domino  => (Point(-44.0, -90.0), Point(72.0, 4.0))
+  :topsy   => (Point(0.0, -114.0), Point(54.0, -20.0))
+  :quiff   => (Point(46.0, -96.0), Point(-38.0, 4.0))
+  :soot    => (Point(34.0, 14.0), Point(-4.0, 24.0))
+  :penny   => (Point(2.0, -60.0), Point(34.0, 4.0))
+  :pip     => (Point(46.0, -30.0), Point(16.0, -22.0))
 }
 
 // The seed is in the middle, so the birds on either side face inward.

@@ -29,7 +29,7 @@ fn Line.new(day: Int, entry: Entry) -> Line {
 }
 
 fn describe(layout: Garden) -> Text {
-  hung = layout.feeders.map(feeder => "{feeder.seed.label} {feeder.style.label}".lower_ascii())
+  hung = layout.feeders.map(feeder => "{feeder.style.label} of {feeder.seed.label}".lower_ascii())
   (hung + [layout.brush_piles.size.with_noun("brush pile")]).join(", ")
 }
 

@@ -11,7 +11,7 @@ test "a poor morning is listed, and wins nothing" {
   expect tab.texts(css("tbody td"))[..5] == [
     "1",
     "Mild",
-    "sunflower hopper, millet tray, 0 brush piles",
+    "hopper of sunflower, tray of millet, 0 brush piles",
     "3",
     "Spangle, Rufus, Hazel, Domino, Topsy, Quiff, Soot, Penny, Pip",
   ]

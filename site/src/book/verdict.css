@@ -3,7 +3,7 @@
 .hungry li { padding: 0.55rem 0; border-top: 1px dotted var(--rule); line-height: 1.35; }
 .faces { --portrait: 2.6rem; display: flex; flex-wrap: wrap; margin-bottom: 0.2rem; }
 
-.full-house { --portrait: 100%; display: grid; grid-template-columns: repeat(auto-fill, minmax(5.5rem, 1fr)); gap: 1rem 0.6rem; padding-block: 0.6rem; }
+.full-house { --portrait: 100%; display: grid; grid-template-columns: repeat(auto-fill, minmax(4.3rem, 1fr)); gap: 0.6rem; padding-block: 0.6rem; }
 
 @media (prefers-reduced-motion: no-preference) {
   .full-house :global(svg) { animation: hop 0.45s ease-out 3; }

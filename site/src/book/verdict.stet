@@ -15,7 +15,7 @@ fn advice(obstacle: Obstacle) -> Text {
     :bullied_by(bully) =>
       "Kept away by {bully.label}. Offer something that he can't use, well away from where he eats."
     :crowded =>
-      "Always last in line for a perch. Tempt the others elsewhere with a seed that they like more."
+      "Kept losing out on a perch. Tempt the others elsewhere with a seed that they like more."
     :slow_seed => "Spent too long opening each seed. Find one that's more food for the work."
   }
 }

@@ -17,7 +17,13 @@ pub data Prospect {
 // All that a bird brings to a choice, apart from its beak.
 pub data Mood { hunger: Hunger, timidity: Timidity }
 
-pub fn Prospect.food(self) -> Int { 20 * @energy / @handling }
+// Food is valued by how fast it can be eaten.
+pub fn food_value(energy: Energy, handling: Handling) -> Int { 20 * energy / handling }
+
+// This is what peanuts are worth to a chisel.
+pub const best_food = food_value(30, 5)
+
+pub fn Prospect.food(self) -> Int { food_value(@energy, @handling) }
 
 pub fn Mood.fear(self, prospect: Prospect) -> Int {
   danger = Int(prospect.exposure) + prospect.menace

@@ -1,7 +1,7 @@
 // What the bird that's being followed is doing, and how it rates each feeder.
 import ../art/furniture { SeedIcon }
 import ../rules/birds { Bird }
-import ../rules/choice { Mood, Prospect }
+import ../rules/choice { Mood, Prospect, best_food }
 import ../rules/morning { Morning }
 import ../rules/outlook { Hindrance }
 import ../rules/spot { spruce }
@@ -74,12 +74,15 @@ pub view Mind(of: Morning, bird: Bird, tick: Int) {
       </li>
     }
   </ul>
+  <small>
+    "A bird goes where food most outweighs fear. The hungrier it gets, the less it fears."
+  </small>
 }
 
 view Balance(mood: Mood, prospect: Prospect) {
   <div class="balance">
-    <div class="food"><Gauge label="Food" amount={prospect.food()} most={120}/></div>
-    <div class="fear"><Gauge label="Fear" amount={mood.fear(prospect)} most={120}/></div>
+    <div class="food"><Gauge label="Food" amount={prospect.food()} most={best_food}/></div>
+    <div class="fear"><Gauge label="Fear" amount={mood.fear(prospect)} most={best_food}/></div>
   </div>
 }
 
