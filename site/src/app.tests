@@ -27,3 +27,28 @@ test "the page fits a phone" {
     expect not tab.overflows_horizontally(css("html"))
   }
 }
+
+test "a bird in the spruce can be chosen before the morning starts" {
+  tab = open_tab("/")
+  tab.point_at(css(".handles"), 104.0, 54.0)
+  tab.pointer_down()
+  tab.pointer_up()
+  expect tab.texts(css(".nameplate h2")) == ["Admiral"]
+}
+
+test "a double click on Arrange for tomorrow doesn't press the button that replaces it" {
+  tab = open_tab("/")
+  tab.click("Pile brush")
+  tab.click("Watch the morning")
+  tab.click("Skip to 8:00")
+  tab.resize(each(1280, 390), 800)
+  tab.double_click("Arrange for tomorrow")
+  expect tab.count(css(".brush-pile")) == 1
+}
+
+test "the page survives someone pressing things at random" {
+  set_time_limit(120s)
+  tab = open_tab("/")
+  tab.set_frame_rate(4)
+  tab.run_random_steps(80)
+}

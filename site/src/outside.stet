@@ -16,9 +16,8 @@ pub view BeforeDawn() {
       garden={plan.arrangement}
       stock={plan.arrangement.feeders.map(feeder => feeder.capacity())}
     />
-    <Roosting/>
   </Picture>
-  <Handles/>
+  <Handles><Roosting/></Handles>
 }
 
 pub view DuringMorning(of: Morning) {

@@ -20,7 +20,8 @@ fn point_under(event: PointerEvent) -> Point {
   Point(event.x, event.y) * (stage.width / event.width)
 }
 
-pub view Handles() {
+// Anything else that can be pressed has to be drawn on the sheet, as its children.
+pub view Handles(children: view()) {
   // A handle hears a press first, and then the sheet does, which knows where the press was.
   var pressed: Piece? = none
   var grip: Grip? = none
@@ -70,6 +71,7 @@ pub view Handles() {
       }
       <Tape from={feeder.spot} to={plan.arrangement.nearest_cover(feeder.spot)}/>
     }
+    children()
     // The feeders are last, so that one in front of a brush pile can be picked.
     for piece in plan.arrangement.pieces().reversed() key piece {
       <Handle piece={piece} on.press={@pressed = piece}/>
