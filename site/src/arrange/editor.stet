@@ -11,15 +11,6 @@ import ./handles
 import ./plan
 
 pub view Tools() {
-  // These buttons take the place of "Arrange for tomorrow", so they mustn't hear the second half of
-  // a double click on that.
-  var has_had_own_click = false
-
-  fn is_meant(event: PointerEvent) -> Bool {
-    if event.click_count <= 1 { @has_had_own_click = true }
-    @has_had_own_click
-  }
-
   spare_feeders = max_feeders - plan.arrangement.feeders.size
   spare_piles = max_brush_piles - plan.arrangement.brush_piles.size
 
@@ -27,7 +18,7 @@ pub view Tools() {
     class="add"
     aria-label="Hang a feeder"
     disabled={spare_feeders == 0}
-    on.click={if is_meant(event) { plan.add_feeder() }}
+    on.click={plan.add_feeder()}
   >
     <Icon name={icons.plus}/>"Hang a feeder" <small class="spare">"{spare_feeders} left"</small>
   </button>
@@ -35,15 +26,11 @@ pub view Tools() {
     class="add"
     aria-label="Pile brush"
     disabled={spare_piles == 0}
-    on.click={if is_meant(event) { plan.add_brush_pile() }}
+    on.click={plan.add_brush_pile()}
   >
     <Icon name={icons.plus}/>"Pile brush" <small class="spare">"{spare_piles} left"</small>
   </button>
-  <button
-    class="ghost"
-    disabled={not plan.can_undo}
-    on.click={if is_meant(event) { plan.take_back() }}
-  >
+  <button class="ghost" disabled={not plan.can_undo} on.click={plan.take_back()}>
     <Icon name={icons.undo_2}/>"Undo"
   </button>
 }

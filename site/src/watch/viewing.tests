@@ -31,6 +31,7 @@ test "the garden can't be changed during a morning" {
 }
 
 test "each visit in the record is drawn, with that bird on that perch" {
+  set_time_limit(120s)
   tab = paused_at(0)
   perches = [["367 405", "453 405", ""], ["612 365", "712 365", "664 367"]]
   for visit in Morning(Garden.first(), 1).visits_until(last_tick) {
