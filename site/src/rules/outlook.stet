@@ -87,16 +87,48 @@ pub fn Outlook.perch_for(self, bird: Bird, feeder: Size) -> Perch? {
 }
 
 pub fn Outlook.decide(self, bird: Bird, mood: Mood) -> Decision {
+  // A bird only sets out for seed that's there, and that it can eat and dares to. No other feeder
+  // with seed and a perch for it has more appeal.
+  claim if result is :go(feeder) {
+    @stock[feeder] > 0
+      and @prospect(bird, feeder) is some(goal)
+      and mood.dares(goal)
+      and every index in 0..@garden.feeders.size {
+        if @prospect(bird, index) is some(other)
+            and @stock[index] > 0
+            and @perch_for(bird, index) is not none {
+          mood.appeal(other) <= mood.appeal(goal)
+        }
+      }
+  }
+
   if @forecast.is_hawk_overhead(@tick) { return :stay(:hawk) }
   if mood.hunger < peckish and not bird.is_bully() { return :stay(:content) }
 
-  suitable = List.filled_by(@garden.feeders.size, i => i).filter_map(i => @prospect(bird, i))
+  suitable = @prospects(bird)
   if suitable.is_empty() { return :stay(:nothing_suits) }
-  stocked = suitable.filter(prospect => @stock[prospect.feeder] > 0)
-  open = stocked.filter(prospect => @perch_for(bird, prospect.feeder) is not none)
+  open = suitable.filter(prospect => @is_open_to(bird, prospect.feeder))
   if mood.choose(open) is some(chosen) { return :go(chosen.feeder) }
 
   :stay(@hindrance(bird, mood, suitable))
+}
+
+fn Outlook.is_open_to(self, bird: Bird, feeder: Size) -> Bool {
+  @stock[feeder] > 0 and @perch_for(bird, feeder) is not none
+}
+
+fn Outlook.prospects(self, bird: Bird) -> List<Prospect> {
+  claim every found in result { @prospect(bird, found.feeder) == found }
+  claim every index in 0..@garden.feeders.size {
+    if @prospect(bird, index) is some(found) { result.has(found) }
+  }
+
+  var all = List<Prospect>()
+  for index in 0..@garden.feeders.size {
+    if @prospect(bird, index) is some(found) { all.push(found) }
+  }
+
+  all
 }
 
 // Of the things that keep a bird from the feeders, this finds the one that's nearest to success.

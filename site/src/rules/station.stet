@@ -63,7 +63,11 @@ pub fn Station.new(filled: [Int]) -> Station {
 
 pub fn Station.now(self) -> Size { @film.size }
 
-pub fn Station.end_tick(edit self) { @film.push(Snapshot { perches: @perches, stock: @stock }) }
+pub fn Station.end_tick(edit self) {
+  claim identical(@film, old @film + [Snapshot { perches: @perches, stock: @stock }])
+
+  @film.push(Snapshot { perches: @perches, stock: @stock })
+}
 
 // Lands a bird on a perch, if that's free or its sitter is of a lower rank.
 pub fn Station.land(edit self, bird: Bird, perch: Perch) -> Bool {
@@ -89,6 +93,10 @@ pub fn Station.land(edit self, bird: Bird, perch: Perch) -> Bool {
 
 // A bird can take a seed once it has sat for a tick, if its feeder has any left.
 pub fn Station.take_seed(edit self, bird: Bird) -> Bool {
+  claim if (old @perches).stays.get(bird) is some(seated) {
+    result == (seated.since < @film.size and (old @stock)[seated.perch.feeder] > 0)
+  }
+
   claim every feeder in 0..@stock.size {
     is_source = result and @perches.perch_of(bird)?.feeder == feeder
     @stock[feeder] == (old @stock)[feeder] - (if is_source { 1 } else { 0 })
