@@ -18,6 +18,11 @@ test "choosing a regular shows its rank, and how long its beak takes over each s
   ]
 }
 
+test "sunflower is worth a third as much to Pip as the best food is to anyone" {
+  tab = open_tab("/")
+  expect tab.attribute(css(".handling li:first-child .meter span"), "style") == "width: 33%;"
+}
+
 test "the page fits a phone" {
   tab = open_tab("/")
   tab.resize(360, 740)

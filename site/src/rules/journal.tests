@@ -39,3 +39,9 @@ test "an entry counts each visit and each missing seed once" (layout: Garden, da
   expect helpings.sum(it => Int(it.seeds))
     == played.station.filled.sum() - played.station.stock.sum()
 }
+
+test "a bird has only ever given way to a higher rank" (layout: Garden) {
+  for tally in Entry(Morning(layout, 1)).tallies {
+    expect tally.gave_way_to.all(other => other.outranks(tally.bird))
+  }
+}

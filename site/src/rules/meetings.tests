@@ -33,3 +33,17 @@ test "every near meeting can be seen in the film" (layout: Garden, day: u8) {
     }
   }
 }
+
+test "each flight to a feeder ends in a visit, or in turning back" (layout: Garden, bird: Bird) {
+  // There's no hawk on the first day.
+  played = Morning(layout, 1)
+  flights = List.filled_by(last_tick, tick => tick).count(tick => {
+    played.visitor(bird, tick).activity is :flying(flight)
+      and flight.left == tick
+      and flight.errand == :to_feed
+  })
+
+  expect flights
+    == played.station.visits.count(it => it.bird == bird)
+      + during(played).count(it => it.bird == bird and it.kind == :turned_back)
+}

@@ -50,11 +50,14 @@ test "the roster and the hopper's glass agree with the seeds that were taken" {
   })
 
   expect tab.texts(css(".share")) == shares
+  expect tab.attribute(css("[aria-label=Rufus] .meter span"), "style") == "width: {shares[2]};"
   expect tab.texts(css(".score b")) == ["3 of 12"]
 
   // The glass is 42 high, and holds 420 seeds.
   left = 420 - visits.filter(it => it.perch.feeder == 0).sum(it => it.seeds)
   expect tab.attribute(css(".feeder rect.seed-level"), "height") == "{left.ceil_div(10)}"
+  tab.type("Time", "0")
+  expect tab.attribute(css(".feeder rect.seed-level"), "height") == "42"
 }
 
 test "the forecast's snow and hawk turn up" {
