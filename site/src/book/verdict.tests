@@ -1,7 +1,8 @@
-import test_tabs { css }
+import test_tabs { BrowserTab, css }
 import ../helpers { open_with, paused_at }
 import ../rules/garden { Garden }
 import ../rules/samples { feeder, kind_garden }
+import ../rules/seeds { Seed }
 import ../rules/spot { Spot }
 
 with test_tabs
@@ -52,4 +53,64 @@ test "feeding Pip wins a ribbon, even while others go hungry" {
   tab.click("Skip to 8:00")
   expect tab.texts(css(".verdict")) == ["Pip had breakfast, but…"]
   expect tab.texts(css("aside .ribbon b")) == ["The smallest regular"]
+}
+
+fn at_eight(layout: Garden) -> BrowserTab {
+  tab = open_with(layout)
+  tab.click("Watch the morning")
+  tab.click("Skip to 8:00")
+  tab
+}
+
+// A bird's share of breakfast, and the advice on its line of the verdict.
+fn outcome(tab: BrowserTab, bird: Bird) -> Text {
+  share = tab.texts(css("#share-{bird.name}"))[0]
+  for line in tab.texts(css(".hungry p")) {
+    if line.cut_text(". ") is (names, some(words)) and names.contains(bird.label) {
+      return "{share}: {words}"
+    }
+  }
+
+  share
+}
+
+// One tube at (10.0, 3.0), with brush in line with it.
+fn lone_tube(seed: Seed, brush_at: [Int]) -> Garden {
+  Garden {
+    feeders: [feeder(100, 30, :tube, seed)],
+    brush_piles: brush_at.map(x => Spot.nearest_to(x, 30)),
+  }
+}
+
+test "with brush beside the feeder, the seed is blamed and better ones are offered" {
+  (brush_at, share) = each((116, 85), (120, 67))
+  expect outcome(at_eight(lone_tube(:safflower, [brush_at])), :pip)
+    == "{share}%: Tube A's seed wasn't worth the risk. Try sunflower, hulled hearts or peanuts."
+}
+
+test "the seeds that are offered depend on the bird" {
+  expect outcome(at_eight(lone_tube(:sunflower, [116])), :soot)
+    == "63%: Tube A's seed wasn't worth the risk. Try hulled hearts, millet or nyjer."
+}
+
+test "brush is suggested for a feeder that's just over 2.0 m from cover" {
+  expect outcome(at_eight(lone_tube(:safflower, [79])), :pip)
+    == "65%: Tube A was 2.1 m from cover. Pile some brush right beside it."
+}
+
+test "with both piles placed, a move is suggested in place of a third" {
+  expect outcome(at_eight(lone_tube(:safflower, [30, 50])), :pip)
+    == "17%: Tube A was 5.0 m from cover. Move it nearer, or move a brush pile beside it."
+}
+
+test "advice speaks of that morning's garden, after it's changed and after a reload" {
+  told = "Hungry on morning 1. Tube A's seed wasn't worth the risk. Try sunflower, hulled hearts or peanuts."
+  tab = at_eight(lone_tube(:safflower, [116]))
+  tab.click("Arrange for tomorrow")
+  tab.press_in("Tube A", "delete")
+  tab.click("Pip")
+  expect tab.texts(css("aside .advice")) == [told]
+  tab.reload()
+  expect tab.count(css(".feeder")) == 0
+  expect tab.texts(css("aside .advice")) == [told]
 }
