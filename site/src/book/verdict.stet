@@ -3,12 +3,13 @@ import ../art/plumage { Portrait }
 import ../rules/birds { Bird }
 import ../rules/journal { Journal }
 import ../rules/morning { Morning }
-import ../rules/obstacles { Obstacle, main_obstacle }
+import ../rules/obstacles { main_obstacle }
 import ../rules/ribbons { Ribbon }
 import ./mornings { Rosette }
 
-fn advice(obstacle: Obstacle) -> Text {
-  match obstacle {
+// This is none for a bird that had its breakfast.
+fn advice(of: Morning, bird: Bird) -> Text? {
+  match try main_obstacle(of, bird) {
     :nothing_suits => "Found nothing to eat. Try another seed, or another kind of feeder."
     :seed_gone => "The seed ran out. A hopper holds the most, or hang a second feeder."
     :too_exposed => "The food was too far from cover. Pile some brush right beside it."
@@ -22,14 +23,14 @@ fn advice(obstacle: Obstacle) -> Text {
 
 // One bird's share of the verdict, if it went hungry.
 pub view Advice(of: Morning, bird: Bird) {
-  if main_obstacle(of, bird) is some(obstacle) {
-    <p class="advice"><b>"Hungry on morning {of.day}. "</b>{advice(obstacle)}</p>
+  if advice(of, bird) is some(words) {
+    <p class="advice"><b>"Hungry on morning {of.day}. "</b>{words}</p>
   }
 }
 
 pub view Verdict(of: Morning, history: Journal) {
   // The lowest ranks come first, since they're the ones to worry about.
-  live groups = Bird.all.reversed().group_by(bird => main_obstacle(of, bird))
+  live groups = Bird.all.reversed().group_by(bird => advice(of, bird))
   live fed = copy @groups.get(none) else []
 
   if @fed.size == Bird.all.size {
@@ -46,12 +47,12 @@ pub view Verdict(of: Morning, history: Journal) {
     </h2>
     <ul class="hungry">
       for found, birds in @groups key found {
-        obstacle = found else continue
+        words = found else continue
         <li>
           <div class="faces">
             for bird in birds { <Portrait bird={bird}/> }
           </div>
-          <p><b>"{birds.map(bird => "{bird.label}").join(", ")}. "</b>{advice(obstacle)}</p>
+          <p><b>"{birds.map(bird => "{bird.label}").join(", ")}. "</b>{words}</p>
         </li>
       }
     </ul>

@@ -1,5 +1,6 @@
 import test_tabs { BrowserTab, css }
 import ../helpers { open_with, paused_at }
+import ../rules/feeders { Feeder }
 import ../rules/garden { Garden }
 import ../rules/samples { feeder, kind_garden }
 import ../rules/seeds { Seed }
@@ -113,4 +114,28 @@ test "advice speaks of that morning's garden, after it's changed and after a rel
   tab.reload()
   expect tab.count(css(".feeder")) == 0
   expect tab.texts(css("aside .advice")) == [told]
+}
+
+// The feeders that a piece of advice names.
+fn named_in(words: Str, layout: Garden) -> List<Feeder> {
+  var named = List<Feeder>()
+  for index, hung in layout.feeders {
+    if words.contains(hung.title(index)) { named.push(hung) }
+  }
+
+  named
+}
+
+test "whatever is said of cover and brush is true of that garden" (layout: Garden, day: u8) {
+  played = Morning(layout, day)
+  for bird in Bird.all {
+    words = advice(played, bird) else continue
+    if words.contains("Pile some brush") { expect layout.brush_piles.size < 2 }
+    if words.contains("from cover") {
+      far = layout.feeders.filter(
+        it => it.handling_for(bird) is not none and layout.exposure(it.spot) > 20
+      )
+      expect not far.is_empty() and named_in(words, layout).all(it => far.has(it))
+    }
+  }
 }
