@@ -29,6 +29,14 @@ A morning is worked out in ticks of five seconds, and leaves a *film* of who sat
 
 All that the page draws, and its controls, are only tested. So is the fact that one garden can feed all twelve on each day of the first week.
 
+## Advice
+
+At 8:00, each hungry bird gets advice about whatever cost it the most of its morning. Advice is a hint, with no promise of breakfast, and what helps one bird may hurt another. Birds share a line only when their advice is the same. While you arrange, a bird's advice is what it was at 8:00, and speaks of that morning's garden, whatever you've changed since.
+
+**If it wouldn't risk the open,** the advice names the feeder with the highest Food for that bird, of those it can eat from. Ties go to the one nearest cover, then the earliest letter. Distances are rounded down to 0.1 m, as on the tape measure.
+- If that's more than 2.0 m from cover, it gives the distance, and suggests piling brush beside it or, if both piles are placed, moving it or a pile.
+- Otherwise its seed wasn't worth the risk, and the seeds that are more food for that bird are listed. If there are none, the hawk is blamed.
+
 ## Where the brief was silent
 
 - Feeders are filled each dawn, and every bird wakes equally hungry. A hungry bird comes to no harm, and is back the next day.

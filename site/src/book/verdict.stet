@@ -1,10 +1,14 @@
 // How a morning turned out, and what might be tried for those who went hungry.
 import ../art/plumage { Portrait }
 import ../rules/birds { Bird }
+import ../rules/garden { Garden }
 import ../rules/journal { Journal }
 import ../rules/morning { Morning }
 import ../rules/obstacles { main_obstacle }
+import ../rules/remedies
 import ../rules/ribbons { Ribbon }
+import ../rules/seeds { Seed }
+import ../rules/spot { in_meters }
 import ./mornings { Rosette }
 
 // This is none for a bird that had its breakfast.
@@ -12,13 +16,37 @@ fn advice(of: Morning, bird: Bird) -> Text? {
   match try main_obstacle(of, bird) {
     :nothing_suits => "Found nothing to eat. Try another seed, or another kind of feeder."
     :seed_gone => "The seed ran out. A hopper holds the most, or hang a second feeder."
-    :too_exposed => "The food was too far from cover. Pile some brush right beside it."
+    :too_exposed => risk_advice(of.garden, bird)
     :bullied_by(bully) =>
       "Kept away by {bully.label}. Offer something that he can't use, well away from where he eats."
     :crowded =>
       "Kept losing out on a perch. Tempt the others elsewhere with a seed that they like more."
     :slow_seed => "Spent too long opening each seed. Find one that's more food for the work."
   }
+}
+
+fn risk_advice(layout: Garden, bird: Bird) -> Text {
+  index = remedies.best_feeder(layout, bird) else panic("a bird feared food that it can't eat")
+  feeder = layout.feeders[index]
+  title = feeder.title(index)
+  too_far = "{title} was {in_meters(layout.exposure(feeder.spot))} from cover."
+  too_poor = "{title}'s seed wasn't worth the risk"
+  match remedies.for_risk(layout, bird, feeder) {
+    :pile_brush => "{too_far} Pile some brush right beside it."
+    :move_nearer => "{too_far} Move it nearer, or move a brush pile beside it."
+    :better_seed(offered) => "{too_poor}. Try {choice_of(offered)}."
+    :wait_out_hawk => "{too_poor} with the hawk about. No seed is more food than that."
+  }
+}
+
+fn choice_of(offered: [Seed]) -> Text {
+  listed(offered.map(seed => seed.label.lower_ascii()), "or")
+}
+
+// As in "this, that or the other".
+fn listed(names: [Text], conjunction: Str) -> Text {
+  last = names.size - 1
+  if last == 0 { names[0] } else { "{names[..last].join(", ")} {conjunction} {names[last]}" }
 }
 
 // One bird's share of the verdict, if it went hungry.

@@ -14,7 +14,7 @@ test "the first morning ends with advice, which is still there while arranging" 
   expect tab.count(css(".hungry .portrait")) == 9
   tab.click("Arrange for tomorrow")
   expect tab.texts(css("aside .advice"))
-    == ["Hungry on morning 1. The food was too far from cover. Pile some brush right beside it."]
+    == ["Hungry on morning 1. Hopper A was 5.2 m from cover. Pile some brush right beside it."]
   tab.click("Admiral")
   expect tab.count(css("aside .advice")) == 0
 }
@@ -37,7 +37,7 @@ test "an empty garden has one complaint, from all twelve" {
 
 test "the birds that a bully kept away are listed together, with its name" {
   expect paused_at(720)
-    .texts(css(".hungry p"))[1]
+    .texts(css(".hungry p"))[2]
     .starts_with("Quiff, Domino, Hazel, Rufus. Kept away by Admiral.")
 }
 
@@ -104,6 +104,26 @@ test "with both piles placed, a move is suggested in place of a third" {
     == "17%: Tube A was 5.0 m from cover. Move it nearer, or move a brush pile beside it."
 }
 
+test "birds that feared different feeders don't share a line" {
+  expect paused_at(720).texts(css(".hungry p"))[..2] == [
+    "Pip. Hopper A was 5.2 m from cover. Pile some brush right beside it.",
+    "Penny, Soot. Tray B was 8.2 m from cover. Pile some brush right beside it.",
+  ]
+}
+
+test "the hawk is blamed when a bird's best seed was beside cover" {
+  layout = Garden {
+    feeders: [
+      feeder(30, 24, :hopper, :sunflower), feeder(26, 2, :hopper, :nyjer),
+      feeder(80, 24, :tube, :millet),
+    ],
+    brush_piles: [Spot { x: 50, y: 24 }, Spot { x: 100, y: 24 }],
+  }
+
+  expect advice(Morning(layout, 5), :soot)
+    == "Hopper B's seed wasn't worth the risk with the hawk about. No seed is more food than that."
+}
+
 test "advice speaks of that morning's garden, after it's changed and after a reload" {
   told = "Hungry on morning 1. Tube A's seed wasn't worth the risk. Try sunflower, hulled hearts or peanuts."
   tab = at_eight(lone_tube(:safflower, [116]))
@@ -126,11 +146,12 @@ fn named_in(words: Str, layout: Garden) -> List<Feeder> {
   named
 }
 
-test "whatever is said of cover and brush is true of that garden" (layout: Garden, day: u8) {
+test "whatever is said of cover and the hawk is true of that morning" (layout: Garden, day: u8) {
   played = Morning(layout, day)
   for bird in Bird.all {
     words = advice(played, bird) else continue
     if words.contains("Pile some brush") { expect layout.brush_piles.size < 2 }
+    if played.forecast.hawk_at is none { expect not words.contains("hawk") }
     if words.contains("from cover") {
       far = layout.feeders.filter(
         it => it.handling_for(bird) is not none and layout.exposure(it.spot) > 20
