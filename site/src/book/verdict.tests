@@ -1,6 +1,6 @@
 import test_tabs { BrowserTab, css }
 import ../helpers { open_with, paused_at }
-import ../rules/feeders { Feeder }
+import ../rules/feeders { Feeder, Style }
 import ../rules/garden { Garden }
 import ../rules/samples { feeder, kind_garden }
 import ../rules/seeds { Seed }
@@ -159,4 +159,43 @@ test "whatever is said of cover and the hawk is true of that morning" (layout: G
       expect not far.is_empty() and named_in(words, layout).all(it => far.has(it))
     }
   }
+}
+
+// Hulled hearts beside the spruce, and any other feeders in a row from (6.0, 3.0), with millet.
+fn hearts_in(style: Style, others: [Style] = []) -> Garden {
+  Garden {
+    feeders: [feeder(24, 4, style, :hearts)]
+      + List.filled_by(others.size, i => feeder(60 + 20 * i, 30, others[i], :millet)),
+  }
+}
+
+test "when a tray runs out, a hopper is offered to Rufus but not to the dove" {
+  tab = at_eight(hearts_in(:tray))
+  expect outcome(tab, :rufus)
+    == "51%: Tray A ran out. Make Tray A a hopper, or hang another feeder."
+  expect outcome(tab, :mabel) == "32%: Tray A ran out. Hang another feeder."
+}
+
+test "when a hopper runs out, only another feeder is offered" {
+  tab = at_eight(hearts_in(:hopper))
+  expect outcome(tab, :rufus) == "70%: Hopper A ran out. Hang another feeder."
+  expect outcome(tab, :mabel)
+    == "0%: Found nothing to eat. Try another seed, or another kind of feeder."
+}
+
+test "with four feeders hung, only a hopper is offered for a tray" {
+  expect outcome(at_eight(hearts_in(:tray, others: [:tube, :tube, :tube])), :rufus)
+    == "51%: Tray A ran out. Make Tray A a hopper."
+}
+
+test "with a hopper and three more feeders hung, a change of seed is offered" {
+  expect outcome(at_eight(hearts_in(:hopper, others: [:tube, :tube, :tube])), :pip)
+    == "3%: Hopper A ran out. Change Tube B's seed to sunflower, hulled hearts, safflower, peanuts or nyjer."
+}
+
+test "the seed is changed in a feeder that holds the bird, or else in one that's made a tray" {
+  expect advice(Morning(hearts_in(:hopper, others: [:tube, :tube, :tray]), 1), :rufus)
+    == "Hopper A ran out. Change Tray D's seed to sunflower, hulled hearts or peanuts."
+  expect advice(Morning(hearts_in(:hopper, others: [:tube, :tube, :tube]), 1), :rufus)
+    == "Hopper A ran out. Make Tube B a tray, and change its seed to sunflower, hulled hearts or peanuts."
 }
