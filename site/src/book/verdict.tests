@@ -199,3 +199,32 @@ test "the seed is changed in a feeder that holds the bird, or else in one that's
   expect advice(Morning(hearts_in(:hopper, others: [:tube, :tube, :tube]), 1), :rufus)
     == "Hopper A ran out. Make Tube B a tray, and change its seed to sunflower, hulled hearts or peanuts."
 }
+
+test "advice only offers what the bird can use, and what's left to add" (layout: Garden, day: u8) {
+  played = Morning(layout, day)
+  for bird in Bird.all {
+    words = (advice(played, bird) else continue).lower_ascii()
+    if words.contains(" a hopper") {
+      expect bird.grams <= Style.hopper.grams_held
+      expect layout.feeders.any(it => it.style != :hopper and it.handling_for(bird) is not none)
+    }
+
+    if words.contains("hang a") { expect layout.feeders.size < 4 }
+    for seed in Seed.all {
+      if words.contains(seed.label.lower_ascii()) {
+        expect seeds.handling(bird.beak, seed) is not none
+      }
+    }
+  }
+}
+
+test "the feeders said to have run out are the bird's empty ones" (layout: Garden, day: u8) {
+  played = Morning(layout, day)
+  for bird in Bird.all {
+    (names, some(_)) = (advice(played, bird) else continue).cut_text(" ran out") else continue
+    for index, hung in layout.feeders {
+      expect names.contains(hung.title(index))
+        == (hung.handling_for(bird) is not none and played.station.stock[index] == 0)
+    }
+  }
+}
