@@ -25,7 +25,8 @@ A morning is worked out in ticks of five seconds, and leaves a *film* of who sat
 | Every seed taken is deducted from its feeder. | What's missing from a feeder is exactly what its visits took, and it never goes below empty. A bird that has settled gets a seed when it asks, if there is one. | A bird's breakfast is made of just those seeds. |
 | A bird chooses by its own hunger, handling time and exposure. | A bird only sets out where food outweighs fear, and by at least as much as at any feeder that has seed and a perch for it. More hunger, a quicker seed or nearer cover never makes a feeder less appealing. A starving bird accepts any seed that it can open within 4 m of cover, if no bully or hawk is about. | Working out the hunger, handling time, exposure and bully's menace that go into the choice. Birds eat no faster than their beaks allow. |
 | Rank decides who yields a perch. | A bird can land on a taken perch just when it outranks the sitter. | Which perch it tries, and who flees from a bully nearby. |
-| The book lists only visits that happened. | For every recorded visit, the film shows that bird on that perch for all of that time. The list for a moment has just the visits that are over. No morning is written twice. | No time on a perch is left out. The near meetings, favorites, totals and advice. |
+| The book lists only visits that happened. | For every recorded visit, the film shows that bird on that perch for all of that time. The list for a moment has just the visits that are over. No morning is written twice. | No time on a perch is left out. The near meetings, favorites and totals. |
+| Advice about cover, or seed that ran out, can be followed. | Which feeder is a bird's best, and which of its feeders are empty. Brush or a move is suggested just when the feeder is over 2.0 m from cover, and otherwise just the seeds that are more food. A pile or a feeder is only added if one is left. A hopper or a seed that's suggested is one that the bird can use, and isn't what that feeder has already. | What cost a bird the most, and so which advice it gets. Working out Food. The words, and that they're about the right feeder and morning. The hawk is only blamed on a morning that had one. All other advice. |
 
 All that the page draws, and its controls, are only tested. So is the fact that one garden can feed all twelve on each day of the first week.
 
@@ -36,6 +37,11 @@ At 8:00, each hungry bird gets advice about whatever cost it the most of its mor
 **If it wouldn't risk the open,** the advice names the feeder with the highest Food for that bird, of those it can eat from. Ties go to the one nearest cover, then the earliest letter. Distances are rounded down to 0.1 m, as on the tape measure.
 - If that's more than 2.0 m from cover, it gives the distance, and suggests piling brush beside it or, if both piles are placed, moving it or a pile.
 - Otherwise its seed wasn't worth the risk, and the seeds that are more food for that bird are listed. If there are none, the hawk is blamed.
+
+**If its seed ran out,** the advice names the feeders that it can eat from and that ended empty.
+- It suggests a hopper if the bird can use one, in place of the first of those feeders that isn't a hopper.
+- It suggests another feeder if fewer than four are hung.
+- If neither applies, it suggests changing another feeder's seed, and lists the other seeds that the bird eats. It picks a feeder that holds the bird, and if possible one whose seed the bird can't open. If no other feeder holds the bird, it says to make one a tray too. If all four ran out, it suggests a different seed in the first.
 
 ## Where the brief was silent
 

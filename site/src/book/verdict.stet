@@ -15,7 +15,7 @@ import ./mornings { Rosette }
 fn advice(of: Morning, bird: Bird) -> Text? {
   match try main_obstacle(of, bird) {
     :nothing_suits => "Found nothing to eat. Try another seed, or another kind of feeder."
-    :seed_gone => "The seed ran out. A hopper holds the most, or hang a second feeder."
+    :seed_gone => shortage_advice(of.garden, bird, of.station.stock)
     :too_exposed => risk_advice(of.garden, bird)
     :bullied_by(bully) =>
       "Kept away by {bully.label}. Offer something that he can't use, well away from where he eats."
@@ -37,6 +37,21 @@ fn risk_advice(layout: Garden, bird: Bird) -> Text {
     :better_seed(offered) => "{too_poor}. Try {choice_of(offered)}."
     :wait_out_hawk => "{too_poor} with the hawk about. No seed is more food than that."
   }
+}
+
+fn shortage_advice(layout: Garden, bird: Bird, stock: [Int]) -> Text {
+  titles = List.filled_by(layout.feeders.size, index => layout.feeders[index].title(index))
+  emptied = remedies.emptied_feeders(layout, bird, stock)
+  suggestion = match remedies.for_shortage(layout, bird, emptied) {
+    :make_hopper(index) => "Make {titles[index]} a hopper."
+    :hang_feeder => "Hang another feeder."
+    :make_hopper_or_hang(index) => "Make {titles[index]} a hopper, or hang another feeder."
+    :change_seed(index, offered, needs_tray) if needs_tray =>
+      "Make {titles[index]} a tray, and change its seed to {choice_of(offered)}."
+    :change_seed(index, offered, _) => "Change {titles[index]}'s seed to {choice_of(offered)}."
+  }
+
+  "{listed(emptied.map(index => titles[index]), "and")} ran out. {suggestion}"
 }
 
 fn choice_of(offered: [Seed]) -> Text {

@@ -200,6 +200,16 @@ test "the seed is changed in a feeder that holds the bird, or else in one that's
     == "Hopper A ran out. Make Tube B a tray, and change its seed to sunflower, hulled hearts or peanuts."
 }
 
+test "when all four trays run out, all are named, and the dove is offered a new seed in one" {
+  layout = Garden {
+    feeders: [30, 62, 80, 112].map(x => feeder(x, 24, :tray, :hearts)),
+    brush_piles: [Spot { x: 46, y: 24 }, Spot { x: 96, y: 24 }],
+  }
+
+  expect advice(Morning(layout, 7), :mabel)
+    == "Tray A, Tray B, Tray C and Tray D ran out. Change Tray A's seed to sunflower, safflower or millet."
+}
+
 test "advice only offers what the bird can use, and what's left to add" (layout: Garden, day: u8) {
   played = Morning(layout, day)
   for bird in Bird.all {

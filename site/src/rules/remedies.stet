@@ -1,8 +1,8 @@
 // What could be changed in a garden, for a bird that went hungry in it.
 import ./birds { Bird }
 import ./choice { food_value }
-import ./feeders { Feeder }
-import ./garden { Garden, max_brush_piles }
+import ./feeders { Feeder, Style }
+import ./garden { Garden, max_brush_piles, max_feeders }
 import ./seeds { Seed }
 
 // A feeder that's no further than this from cover, in decimeters, is as good as beside it.
@@ -15,11 +15,13 @@ fn food(bird: Bird, seed: Seed) -> Int {
   food_value(seed.energy, seeds.handling(bird.beak, seed) else return 0)
 }
 
+fn every_feeder(garden: Garden) -> List<Size> {
+  List.filled_by(garden.feeders.size, index => Size(index))
+}
+
 // The feeders that a bird can eat from.
 fn feeders_for(garden: Garden, bird: Bird) -> List<Size> {
-  List
-    .filled_by(garden.feeders.size, index => Size(index))
-    .filter(index => garden.feeders[index].handling_for(bird) is not none)
+  every_feeder(garden).filter(index => garden.feeders[index].handling_for(bird) is not none)
 }
 
 // Of the feeders that a bird can eat from, the one with the most food. Ties go to the one nearest
@@ -68,4 +70,79 @@ pub fn for_risk(garden: Garden, bird: Bird, feeder: Feeder) -> RiskRemedy {
 
   better = Seed.all.filter(seed => food(bird, seed) > food(bird, feeder.seed))
   if better.is_empty() { :wait_out_hawk } else { :better_seed(better) }
+}
+
+// The feeders that a bird can eat from, and that have none of their stock left.
+pub fn emptied_feeders(garden: Garden, bird: Bird, stock: [Int]) -> List<Size> {
+  claim every index: Size {
+    result.has(index)
+      == (index < garden.feeders.size
+        and garden.feeders[index].handling_for(bird) is not none
+        and stock[index] == 0)
+  }
+
+  feeders_for(garden, bird).filter(index => stock[index] == 0)
+}
+
+pub type ShortageRemedy =
+  | make_hopper(feeder: Size)
+  | hang_feeder
+  | make_hopper_or_hang(feeder: Size)
+  | change_seed(feeder: Size, offered: List<Seed>, needs_tray: Bool)
+
+// For a bird whose seed ran out in these feeders.
+pub fn for_shortage(garden: Garden, bird: Bird, emptied: [Size]) -> ShortageRemedy {
+  require emptied.all(index => index < garden.feeders.size)
+  claim (result is :make_hopper(_) | :make_hopper_or_hang(_))
+    == (bird != :mabel and emptied.any(index => garden.feeders[index].style != :hopper))
+  claim (result is :hang_feeder | :make_hopper_or_hang(_)) == (garden.feeders.size < 4)
+
+  // The seed is changed in another feeder if there is one, and it's only made a tray if none of the
+  // others holds the bird.
+  claim if result is :change_seed(index, _, needs_tray) {
+    every at, other in garden.feeders {
+      emptied.has(at) or not (emptied.has(index) or (needs_tray and other.holds(bird)))
+    }
+  }
+
+  // Whoever does as they're told has changed something, and has a feeder that the bird can use.
+  claim if result is :make_hopper(index) | :make_hopper_or_hang(index) {
+    before = garden.feeders[index]
+    emptied.has(index)
+      and before.style != :hopper
+      and Feeder { ..before, style: :hopper }.holds(bird)
+  }
+
+  claim if result is :change_seed(index, offered, needs_tray) {
+    before = garden.feeders[index]
+    style = if needs_tray { Style.tray } else { before.style }
+    not offered.is_empty() and every seed in offered {
+      seed != before.seed and Feeder { ..before, style, seed }.handling_for(bird) is not none
+    }
+  }
+
+  can_hang = garden.feeders.size < max_feeders
+  if emptied.first_where(index => could_be_hopper(garden.feeders[index], bird)) is some(index) {
+    return if can_hang { :make_hopper_or_hang(index) } else { :make_hopper(index) }
+  }
+
+  if can_hang { return :hang_feeder }
+
+  spare = feeder_to_change(garden, bird, emptied)
+  feeder = garden.feeders[spare]
+  others = Seed.all.filter(seed => seed != feeder.seed and can_open(bird, seed))
+  :change_seed(spare, others, not feeder.holds(bird))
+}
+
+fn could_be_hopper(feeder: Feeder, bird: Bird) -> Bool {
+  feeder.style != :hopper and Feeder { ..feeder, style: :hopper }.holds(bird)
+}
+
+// This prefers a feeder that isn't one of the emptied, then one that holds the bird, and then one
+// whose seed is no use to it.
+fn feeder_to_change(garden: Garden, bird: Bird, emptied: [Size]) -> Size {
+  every_feeder(garden).min_by(index => {
+    feeder = garden.feeders[index]
+    (emptied.has(index), not feeder.holds(bird), can_open(bird, feeder.seed))
+  }) else panic("there's no feeder to change")
 }

@@ -16,3 +16,19 @@ test "the best feeder has the most food, then the nearest cover, then the earlie
   expect best_feeder(layout, :spangle) == 3
   expect best_feeder(layout, :mabel) is none
 }
+
+const four_hung = Garden {
+  feeders: [
+    feeder(24, 4, :hopper, :hearts), feeder(60, 30, :tube, :nyjer),
+    feeder(80, 30, :tube, :peanuts), feeder(100, 30, :tray, :millet),
+  ],
+}
+
+test "the feeder to make a hopper is one that ran out, and isn't a hopper yet" {
+  expect for_shortage(four_hung, :penny, [0, 3]) == :make_hopper(3)
+}
+
+test "a seed that the bird can't open is changed before one that it can" {
+  expect for_shortage(four_hung, :penny, [0])
+    == :change_seed(2, [:sunflower, :hearts, :millet, :nyjer], false)
+}
