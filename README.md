@@ -41,7 +41,7 @@ At 8:00, each hungry bird gets advice about whatever cost it the most of its mor
 **If its seed ran out,** the advice names the feeders that it can eat from and that ended empty.
 - It suggests a hopper if the bird can use one, in place of the first of those feeders that isn't a hopper.
 - It suggests another feeder if fewer than four are hung.
-- If neither applies, it suggests changing another feeder's seed, and lists the other seeds that the bird eats. It picks a feeder that holds the bird, and if possible one whose seed the bird can't open. If no other feeder holds the bird, it says to make one a tray too. If all four ran out, it suggests a different seed in the first.
+- If neither applies, it suggests changing another feeder's seed, and lists the other seeds that the bird eats. Of the feeders that hold the bird, it prefers one whose seed the bird can't open, and then the one nearest cover. If no other feeder holds the bird, it says to make one a tray too. If all four ran out, it suggests a different seed in the one nearest cover.
 
 ## Where the brief was silent
 

@@ -138,11 +138,12 @@ fn could_be_hopper(feeder: Feeder, bird: Bird) -> Bool {
   feeder.style != :hopper and Feeder { ..feeder, style: :hopper }.holds(bird)
 }
 
-// This prefers a feeder that isn't one of the emptied, then one that holds the bird, and then one
-// whose seed is no use to it.
+// This prefers a feeder that didn't run out, then one that holds the bird, then one whose seed is
+// no use to it, and then the one nearest cover.
 fn feeder_to_change(garden: Garden, bird: Bird, emptied: [Size]) -> Size {
   every_feeder(garden).min_by(index => {
     feeder = garden.feeders[index]
-    (emptied.has(index), not feeder.holds(bird), can_open(bird, feeder.seed))
+    exposure = garden.exposure(feeder.spot)
+    (emptied.has(index), not feeder.holds(bird), can_open(bird, feeder.seed), exposure)
   }) else panic("there's no feeder to change")
 }

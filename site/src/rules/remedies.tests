@@ -1,4 +1,5 @@
 import ./samples { feeder }
+import ./spot { Spot }
 
 test "the best feeder has the most food, then the nearest cover, then the earliest letter" {
   layout = Garden {
@@ -31,4 +32,10 @@ test "the feeder to make a hopper is one that ran out, and isn't a hopper yet" {
 test "a seed that the bird can't open is changed before one that it can" {
   expect for_shortage(four_hung, :penny, [0])
     == :change_seed(2, [:sunflower, :hearts, :millet, :nyjer], false)
+}
+
+test "of two feeders that are no use to the bird, the one nearer cover is changed" {
+  sheltered = Garden { ..four_hung, brush_piles: [Spot { x: 116, y: 30 }] }
+  expect for_shortage(four_hung, :topsy, [0]) is :change_seed(1, _, _)
+  expect for_shortage(sheltered, :topsy, [0]) is :change_seed(3, _, _)
 }
