@@ -43,11 +43,11 @@ fn shortage_advice(layout: Garden, bird: Bird, stock: [Int]) -> Text {
   titles = List.filled_by(layout.feeders.size, index => layout.feeders[index].title(index))
   emptied = remedies.emptied_feeders(layout, bird, stock)
   suggestion = match remedies.for_shortage(layout, bird, emptied) {
-    :make_hopper(index) => "Make {titles[index]} a hopper."
+    :make_hopper(index) => "Swap {titles[index]} for a hopper."
     :hang_feeder => "Hang another feeder."
-    :make_hopper_or_hang(index) => "Make {titles[index]} a hopper, or hang another feeder."
+    :make_hopper_or_hang(index) => "Swap {titles[index]} for a hopper, or hang another feeder."
     :change_seed(index, offered, needs_tray) if needs_tray =>
-      "Make {titles[index]} a tray, and change its seed to {choice_of(offered)}."
+      "Swap {titles[index]} for a tray, and change its seed to {choice_of(offered)}."
     :change_seed(index, offered, _) => "Change {titles[index]}'s seed to {choice_of(offered)}."
   }
 

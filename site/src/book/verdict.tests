@@ -172,7 +172,7 @@ fn hearts_in(style: Style, others: [Style] = []) -> Garden {
 test "when a tray runs out, a hopper is offered to Rufus but not to the dove" {
   tab = at_eight(hearts_in(:tray))
   expect outcome(tab, :rufus)
-    == "51%: Tray A ran out. Make Tray A a hopper, or hang another feeder."
+    == "51%: Tray A ran out. Swap Tray A for a hopper, or hang another feeder."
   expect outcome(tab, :mabel) == "32%: Tray A ran out. Hang another feeder."
 }
 
@@ -185,7 +185,7 @@ test "when a hopper runs out, only another feeder is offered" {
 
 test "with four feeders hung, only a hopper is offered for a tray" {
   expect outcome(at_eight(hearts_in(:tray, others: [:tube, :tube, :tube])), :rufus)
-    == "51%: Tray A ran out. Make Tray A a hopper."
+    == "51%: Tray A ran out. Swap Tray A for a hopper."
 }
 
 test "with a hopper and three more feeders hung, a change of seed is offered" {
@@ -197,7 +197,7 @@ test "the seed is changed in a feeder that holds the bird, or else in one that's
   expect advice(Morning(hearts_in(:hopper, others: [:tube, :tube, :tray]), 1), :rufus)
     == "Hopper A ran out. Change Tray D's seed to sunflower, hulled hearts or peanuts."
   expect advice(Morning(hearts_in(:hopper, others: [:tube, :tube, :tube]), 1), :rufus)
-    == "Hopper A ran out. Make Tube B a tray, and change its seed to sunflower, hulled hearts or peanuts."
+    == "Hopper A ran out. Swap Tube B for a tray, and change its seed to sunflower, hulled hearts or peanuts."
 }
 
 test "when all four trays run out, all are named, and the dove is offered a new seed in one" {
@@ -235,6 +235,29 @@ test "the feeders said to have run out are the bird's empty ones" (layout: Garde
     for index, hung in layout.feeders {
       expect names.contains(hung.title(index))
         == (hung.handling_for(bird) is not none and played.station.stock[index] == 0)
+    }
+  }
+}
+
+test "a long verdict fits a phone, and each bird's advice is the same while arranging" {
+  tab = at_eight(Garden {
+    feeders: [
+      feeder(108, 30, :tube, :millet), feeder(52, 30, :tube, :safflower),
+      feeder(67, 15, :hopper, :hearts), feeder(20, 30, :tube, :millet),
+    ],
+    brush_piles: [Spot { x: 22, y: 3 }],
+  })
+
+  tab.resize(360, 740)
+  lines = tab.texts(css(".hungry p"))
+  expect lines.size == 7
+  expect not tab.overflows_horizontally(css("aside"))
+  tab.click("Arrange for tomorrow")
+  for line in lines {
+    (names, some(words)) = line.cut_text(". ") else panic("a line has no names")
+    for name in names.split_text(", ") {
+      tab.click(name)
+      expect tab.texts(css("aside .advice")) == ["Hungry on morning 1. {words}"]
     }
   }
 }
