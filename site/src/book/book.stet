@@ -36,22 +36,23 @@ pub view Book(...section) {
 }
 
 view Pages(chapter: Chapter) {
-  if viewing.latest is some(latest) {
-    match chapter {
-      :visits => {
-        <Timeline of={latest} until={viewing.seen}/>
-        <VisitLog of={latest} key={latest.day}/>
-      }
-      :meetings => <MeetingLog of={latest} key={latest.day}/>
-      _ if viewing.history.entries.is_empty() => <p class="blank">
-        "This page is written up at 8:00."
-      </p>
-      :favorites => <Regulars history={viewing.history}/>
-      :mornings => <Mornings history={viewing.history}/>
+  written = viewing.history.entries.size
+
+  match chapter {
+    :visits if viewing.latest is some(latest) => {
+      <Timeline of={latest} until={viewing.seen}/>
+      <VisitLog of={latest} key={latest.day}/>
     }
-  } else {
-    <p class="blank">
-      "These pages are blank. Watch a morning, and whoever comes will be written in."
+    :meetings if viewing.latest is some(latest) => <MeetingLog of={latest} key={latest.day}/>
+    _ if written == 0 => <p class="blank">
+      if viewing.latest is none {
+        "These pages are blank. Watch a morning, and whoever comes will be written in."
+      } else {
+        "This page is written up at 8:00."
+      }
     </p>
+    :visits | :meetings => <p class="blank">{viewing.no_replay_text(written)}</p>
+    :favorites => <Regulars history={viewing.history}/>
+    :mornings => <Mornings history={viewing.history}/>
   }
 }

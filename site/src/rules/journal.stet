@@ -22,6 +22,8 @@ pub data Journal { entries: List<Entry> = [] }
 pub Journal is Json
 
 pub fn Entry.new(of: Morning) -> Entry {
+  claim result.garden == of.garden
+
   met = meetings.during(of)
   Entry { garden: of.garden, tallies: Bird.all.map(bird => Tally(of, bird, met)) }
 }
@@ -61,8 +63,25 @@ pub fn Journal.write(edit self, day: Int, entry: Entry) -> Bool {
   true
 }
 
+// Whether this is the morning that the entry was written from.
+fn Entry.records(self, played: Morning) -> Bool { self == Entry(played) }
+
+// This is none if the morning doesn't come out as it was written, as when a release has changed how
+// birds behave. Its visits would be ones that never happened.
 pub fn Journal.replay(self, day: Int) -> Morning? {
-  Morning((try @entries.get(day - 1)).garden, day)
+  claim if result is some(played) {
+    1 <= day <= @entries.size and played.day == day and Entry(played) == @entries[day - 1]
+  }
+
+  // A morning that this release wrote always comes back, just as it was watched.
+  claim if 1 <= day <= @entries.size {
+    watched = Morning(@entries[day - 1].garden, day)
+    if @entries[day - 1] == Entry(watched) { identical(result, some(watched)) }
+  }
+
+  entry = try @entries.get(day - 1)
+  played = Morning(entry.garden, day)
+  if entry.records(played) { played } else { none }
 }
 
 // All that the book knows of one bird. Its favorite seed is the one that has fed it most, and its

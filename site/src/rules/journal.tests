@@ -1,3 +1,5 @@
+import ./samples { kind_garden, old_book }
+
 fn pips_morning(is_fed: Bool, helping: Helping, gave_way_to: [Bird]) -> Entry {
   Entry {
     garden: Garden {},
@@ -44,4 +46,31 @@ test "a bird has only ever given way to a higher rank" (layout: Garden) {
   for tally in Entry(Morning(layout, 1)).tallies {
     expect tally.gave_way_to.all(other => other.outranks(tally.bird))
   }
+}
+
+test "each morning of a long book replays as it was watched, after being saved" {
+  watched = List.filled_by(16, i => Morning([Garden.first(), kind_garden()][i % 2], i + 1))
+  var kept = Journal {}
+  for played in watched { expect kept.write(played.day, Entry(played)) }
+  loaded = json.decode<Journal>(json.encode(kept))
+  for played in watched { expect loaded.replay(played.day) == played }
+  expect loaded.replay(0) is none and loaded.replay(17) is none
+}
+
+test "a book from the first release still replays" {
+  expect json.decode<Journal>(old_book).replay(1) == Morning(Garden.first(), 1)
+}
+
+test "a morning isn't replayed if it wouldn't give the totals that were saved" {
+  var kept = json.decode<Journal>(old_book)
+  edit entry = kept.entries[0]
+  match each(0..5) {
+    0 => entry.tallies[0].helpings[0].seeds += 1
+    1 => entry.tallies[11].helpings[0].visits += 1
+    2 => entry.tallies[11].is_fed = true
+    3 => entry.tallies[11].gave_way_to.push(:admiral)
+    else => entry.garden.feeders[0].seed = :peanuts
+  }
+
+  expect kept.replay(1) is none
 }

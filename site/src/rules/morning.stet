@@ -19,6 +19,8 @@ pub type Morning {
 }
 
 pub fn Morning.new(garden: Garden, day: Int) -> Morning {
+  claim result.garden == garden and result.day == day and result.forecast == weather.forecast(day)
+
   forecast = weather.forecast(day)
   filled = garden.feeders.map(feeder => feeder.capacity())
   var world = World { garden, forecast, station: Station(filled), rng: random.new(day) }

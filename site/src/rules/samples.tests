@@ -19,3 +19,6 @@ pub fn kind_garden() -> Garden {
     brush_piles: [Spot { x: 48, y: 40 }, Spot { x: 100, y: 20 }],
   }
 }
+
+// A book as the first release saved it, after one morning in the first garden.
+pub const old_book: Str = embed "old_book.json"

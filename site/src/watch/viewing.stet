@@ -77,12 +77,16 @@ fn write_up() {
 }
 
 // Opens a morning that's in the book, at its end.
-fn turn_to(day: Int) {
-  @latest = @history.replay(day)
+fn turn_to(take played: Morning?) {
+  @latest = played
   (@moment, @seen, @is_playing) = (F64(last_tick), last_tick, false)
 }
 
-fn turn_to_last_day() { turn_to(@next_day - 1) }
+fn turn_to_last_day() { turn_to(@history.replay(@next_day - 1)) }
+
+pub fn no_replay_text(day: Int) -> Text {
+  "Morning {day} no longer plays out as it was written, so the book only has its totals."
+}
 
 pub fn play_or_pause() {
   if @tick == last_tick { @moment = 0.0 }
@@ -111,8 +115,9 @@ pub fn replay(bird: Bird, at: Int) {
 
 // A morning that's left part of the way through goes on unwatched, and is written up all the same.
 pub fn watch_again(day: Int) {
+  played = @history.replay(day) else return toasts.show(no_replay_text(day))
   skip_to_end()
-  turn_to(day)
+  turn_to(played)
   replay(@followed, 0)
 }
 
