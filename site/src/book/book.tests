@@ -65,3 +65,9 @@ test "a morning that would replay differently keeps its totals, and lists no vis
   skip_morning(tab)
   expect listings(tab)[0].ends_with("visits on morning 2")
 }
+
+test "the page saves the checksum that it always has for the first morning" {
+  tab = open_tab("/")
+  skip_morning(tab)
+  expect tab.stored(:local, "journal") is some(saved) and saved.contains(`"checksum":487449920`)
+}

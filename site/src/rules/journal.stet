@@ -1,4 +1,5 @@
 // What the book keeps of each morning, once it's over.
+import crc
 import json { Json }
 import ./birds { Bird }
 import ./clock { last_tick }
@@ -7,6 +8,7 @@ import ./garden { Garden }
 import ./meetings { Meeting }
 import ./morning { Morning }
 import ./seeds { Seed }
+import ./station { Visit }
 
 // One bird's morning at one feeder.
 pub data Helping { style: Style, seed: Seed, visits: u16, seeds: u16 }
@@ -14,18 +16,34 @@ pub data Helping { style: Style, seed: Seed, visits: u16, seeds: u16 }
 // One bird's whole morning. `gave_way_to` has a bird once for each time.
 pub data Tally { bird: Bird, is_fed: Bool, helpings: List<Helping>, gave_way_to: List<Bird> }
 
-// The garden is enough to play the morning again.
-pub data Entry { garden: Garden, tallies: List<Tally> }
+// The garden is enough to play the morning again, and the checksum tells whether it came out the
+// same. The first releases saved none.
+pub data Entry { garden: Garden, tallies: List<Tally>, checksum: u32? = none }
 
 // The first entry is for day 1.
 pub data Journal { entries: List<Entry> = [] }
 pub Journal is Json
 
+// What the book lists of a morning, but doesn't save.
+data Listing { visits: List<Visit>, meetings: List<Meeting>, seeds_left: List<Int> }
+Listing is Json
+
+fn checksum_of(played: Morning, met: [Meeting]) -> u32 {
+  listing = Listing {
+    visits: played.station.visits,
+    meetings: met,
+    seeds_left: played.station.stock,
+  }
+
+  crc.crc32(0, json.encode(listing))
+}
+
 pub fn Entry.new(of: Morning) -> Entry {
-  claim result.garden == of.garden
+  claim result.garden == of.garden and result.checksum is not none
 
   met = meetings.during(of)
-  Entry { garden: of.garden, tallies: Bird.all.map(bird => Tally(of, bird, met)) }
+  tallies = Bird.all.map(bird => Tally(of, bird, met))
+  Entry { garden: of.garden, tallies, checksum: checksum_of(of, met) }
 }
 
 fn Tally.new(of: Morning, bird: Bird, met: [Meeting]) -> Tally {
@@ -64,13 +82,17 @@ pub fn Journal.write(edit self, day: Int, entry: Entry) -> Bool {
 }
 
 // Whether this is the morning that the entry was written from.
-fn Entry.records(self, played: Morning) -> Bool { self == Entry(played) }
+fn Entry.records(self, played: Morning) -> Bool {
+  again = Entry(played)
+  @tallies == again.tallies and (@checksum is none or @checksum == again.checksum)
+}
 
 // This is none if the morning doesn't come out as it was written, as when a release has changed how
 // birds behave. Its visits would be ones that never happened.
 pub fn Journal.replay(self, day: Int) -> Morning? {
   claim if result is some(played) {
-    1 <= day <= @entries.size and played.day == day and Entry(played) == @entries[day - 1]
+    (saved, again) = (@entries[day - 1], Entry(played))
+    played.day == day and (saved == again or saved == Entry { ..again, checksum: none })
   }
 
   // A morning that this release wrote always comes back, just as it was watched.
