@@ -51,7 +51,12 @@ pub fn Garden.nearest_cover(self, from: Spot) -> Spot {
 }
 
 // How far a bird at this spot has to fly to be safe.
-pub fn Garden.exposure(self, at: Spot) -> Int { at.distance(@nearest_cover(at)) }
+pub fn Garden.exposure(self, at: Spot) -> Int {
+  claim result == at.distance(spruce) or @brush_piles.any(pile => result == at.distance(pile))
+  claim result <= at.distance(spruce) and @brush_piles.all(pile => result <= at.distance(pile))
+
+  at.distance(@nearest_cover(at))
+}
 
 // Whether something could stand at a spot. A piece that's being moved isn't in its own way.
 pub fn Garden.has_room(self, at: Spot, moving: Piece? = none) -> Bool {

@@ -4,6 +4,7 @@ import ./choice { Hunger, Mood, Prospect }
 import ./clock { last_tick }
 import ./garden { Garden }
 import ./perches { Perch, Perches }
+import ./seeds
 import ./weather { Forecast, Weather }
 
 // A bully frightens birds at feeders that are nearer than this, in decimeters.
@@ -42,13 +43,36 @@ fn Outlook.hunger(self, bird: Bird, eaten: Int) -> Hunger {
 }
 
 pub fn Outlook.mood(self, bird: Bird, eaten: Int) -> Mood {
+  spec needed = bird.appetite * @forecast.weather.appetite_percent / 100
+  claim result.hunger == max(0, min(100, 60 + @tick / 18 - 60 * eaten / needed))
+  claim result.timidity == bird.timidity
+
   Mood { hunger: @hunger(bird, eaten), timidity: bird.timidity }
+}
+
+// How much a bird at this feeder fears another that's on a perch.
+spec fn Outlook.menace(self, bird: Bird, feeder: Size, other: Bird) -> Int {
+  perch = @perches.perch_of(other) else return 0
+  here = @garden.feeders.get(feeder) else return 0
+  there = @garden.feeders.get(perch.feeder) else return 0
+  if other.is_bully() and other.outranks(bird) {
+    max(0, 80 - 2 * here.spot.distance(there.spot))
+  } else {
+    0
+  }
 }
 
 // The bully that frightens this bird most at a feeder, and how much.
 pub fn Outlook.worst_bully(self, bird: Bird, feeder: Size) -> (Bird, u8)? {
+  claim every other: Bird { @menace(bird, feeder, other) <= (result?.1 else 0) }
+  claim if result is some((bully, menace)) { 0 < menace and menace == @menace(bird, feeder, bully) }
+
   var worst: (Bird, u8)? = none
   for other, stay in @perches.stays {
+    invariant every done: Bird {
+      _rest.has(done) or @menace(bird, feeder, done) <= (worst?.1 else 0)
+    }
+
     if not (other.is_bully() and other.outranks(bird)) { continue }
     gap = @garden.feeders[feeder].spot.distance(@garden.feeders[stay.perch.feeder].spot)
     menace = 2 * (bully_reach - gap)
@@ -60,6 +84,18 @@ pub fn Outlook.worst_bully(self, bird: Bird, feeder: Size) -> (Bird, u8)? {
 
 // This is none if the bird can't eat from that feeder.
 pub fn Outlook.prospect(self, bird: Bird, index: Size) -> Prospect? {
+  spec hung = @garden.feeders[index]
+  spec ticks = seeds.handling(bird.beak, hung.seed)
+  claim (result is none) == (ticks is none or bird.grams > hung.style.grams_held)
+  claim if result is some(seen) {
+    seen.feeder == index
+      and seen.energy == hung.seed.energy
+      and seen.handling == ticks
+      and seen.exposure
+        == @garden.exposure(hung.spot) * (if @forecast.is_jumpy(@tick) { 2 } else { 1 })
+      and seen.menace == (@worst_bully(bird, index)?.1 else 0)
+  }
+
   feeder = @garden.feeders[index]
   caution = if @forecast.is_jumpy(@tick) { 2 } else { 1 }
   Prospect {
@@ -74,6 +110,23 @@ pub fn Outlook.prospect(self, bird: Bird, index: Size) -> Prospect? {
 // The perch that a bird would land on: a free one, or else that of the lowest bird that it
 // outranks. A bully tries those in the other order.
 pub fn Outlook.perch_for(self, bird: Bird, feeder: Size) -> Perch? {
+  spec slots = @garden.feeders[feeder].style.perches
+  claim (result is none)
+    == every slot in 0..slots { not @perches.is_open_to(bird, Perch { feeder, slot }) }
+  claim if result is some(found) {
+    found.feeder == feeder and found.slot < slots and @perches.is_open_to(bird, found)
+  }
+
+  // Only the lowest rank at a feeder is put off it, and only by a bully if there's a perch free.
+  claim if result is some(found) and @perches.sitter(found) is some(loser) {
+    every slot in 0..slots {
+      match @perches.sitter(Perch { feeder, slot }) {
+        some(other) => not loser.outranks(other)
+        none => bird.is_bully()
+      }
+    }
+  }
+
   var free: Perch? = none, lowest = bird, lowest_perch: Perch? = none
   for slot in 0..@garden.feeders[feeder].style.perches {
     perch = Perch { feeder, slot }
@@ -86,28 +139,48 @@ pub fn Outlook.perch_for(self, bird: Bird, feeder: Size) -> Perch? {
   if free is none or (bird.is_bully() and lowest_perch is not none) { lowest_perch } else { free }
 }
 
-pub fn Outlook.decide(self, bird: Bird, mood: Mood) -> Decision {
-  // A bird only sets out for seed that's there, and that it can eat and dares to. No other feeder
-  // with seed and a perch for it has more appeal.
-  claim if result is :go(feeder) {
-    @stock[feeder] > 0
-      and @prospect(bird, feeder) is some(goal)
-      and mood.dares(goal)
-      and every index in 0..@garden.feeders.size {
-        if @prospect(bird, index) is some(other)
-            and @stock[index] > 0
-            and @perch_for(bird, index) is not none {
-          mood.appeal(other) <= mood.appeal(goal)
-        }
-      }
+// A feeder's appeal to a bird, or 0 unless it has a perch for that bird, and seed that it can eat.
+spec fn Outlook.pull(self, bird: Bird, mood: Mood, feeder: Size) -> Int {
+  opaque
+  if feeder >= @garden.feeders.size or (@stock.get(feeder) else 0) <= 0 { return 0 }
+  seen = @prospect(bird, feeder) else return 0
+  if @perch_for(bird, feeder) is none { 0 } else { seen.food() - mood.fear(seen) }
+}
+
+pub fn Outlook.decide(self, bird: Bird, eaten: Int) -> Decision {
+  spec own = @mood(bird, eaten)
+  spec is_ready = not @forecast.is_hawk_overhead(@tick) and (own.hunger >= 20 or bird.is_bully())
+
+  // A bird only sets out where food outweighs fear, and no other feeder has more pull.
+  claim if result is :go(goal) {
+    is_ready
+      and @pull(bird, own, goal) > 0
+      and every other: Size { @pull(bird, own, other) <= @pull(bird, own, goal) }
+  }
+
+  // If it's hungry and there's no hawk, it has to go when any feeder is worth the risk.
+  claim if result is :stay(_) and is_ready {
+    every feeder: Size { @pull(bird, own, feeder) <= 0 }
   }
 
   if @forecast.is_hawk_overhead(@tick) { return :stay(:hawk) }
+  mood = @mood(bird, eaten)
   if mood.hunger < peckish and not bird.is_bully() { return :stay(:content) }
 
   suitable = @prospects(bird)
   if suitable.is_empty() { return :stay(:nothing_suits) }
   open = suitable.filter(prospect => @is_open_to(bird, prospect.feeder))
+  prove every seen in open { @pull(bird, mood, seen.feeder) == mood.appeal(seen) } by {
+    unfold @pull(bird, mood, seen.feeder)
+  }
+
+  prove every feeder: Size {
+    @pull(bird, mood, feeder) == 0
+      or (@prospect(bird, feeder) is some(seen) and seen.feeder == feeder and open.has(seen))
+  } by {
+    unfold @pull(bird, mood, feeder)
+  }
+
   if mood.choose(open) is some(chosen) { return :go(chosen.feeder) }
 
   :stay(@hindrance(bird, mood, suitable))

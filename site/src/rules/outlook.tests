@@ -20,7 +20,7 @@ fn dawn(garden: Garden, perches: Perches, stock: [Int] = plenty) -> Outlook {
 }
 
 fn decision(outlook: Outlook, bird: Bird, eaten: Int = 0) -> Decision {
-  outlook.decide(bird, outlook.mood(bird, eaten))
+  outlook.decide(bird, eaten)
 }
 
 test "hunger grows with time, falls with food, and falls more slowly in the cold" {
@@ -76,4 +76,13 @@ test "a hawk keeps everyone in, and afterward cover seems twice as far" {
   expect decision(alarm, :admiral) == :stay(:hawk)
   expect Outlook { ..alarm, tick: 179 }.prospect(:pip, 0)?.exposure == 40
   expect Outlook { ..alarm, tick: 180 }.prospect(:pip, 0)?.exposure == 20
+}
+
+test "at a hunger of 20 a bird has to go, and below that only a bully does" {
+  nobody = Perches()
+  calm = dawn(sheltered, nobody)
+  expect [478, 479].map(eaten => calm.hunger(:rufus, eaten)) == [20, 19]
+  expect decision(calm, :rufus, eaten: 478) == :go(0)
+  expect decision(calm, :rufus, eaten: 479) == :stay(:content)
+  expect decision(calm, :admiral, eaten: 900) == :go(0)
 }

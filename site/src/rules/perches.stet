@@ -26,6 +26,11 @@ pub fn Perches.sitter(self, perch: Perch) -> Bird? {
   none
 }
 
+// A perch is open to a bird if it's free, or its sitter is of a lower rank.
+pub spec fn Perches.is_open_to(self, bird: Bird, perch: Perch) -> Bool {
+  if @sitter(perch) is some(other) { bird.outranks(other) } else { true }
+}
+
 pub fn Perches.seat(edit self, bird: Bird, stay: Stay) {
   proved require every other, taken in @stays { other == bird or taken.perch != stay.perch }
 

@@ -16,6 +16,8 @@ pub fn Spot.nearest_to(x: Int, y: Int) -> Spot {
 }
 
 pub fn Spot.distance(self, other: Spot) -> Int {
+  spec squared = (@x - other.x) * (@x - other.x) + (@y - other.y) * (@y - other.y)
+  claim result * result <= squared < (result + 1) * (result + 1)
   claim 0 <= result <= 128
 
   (across, forward) = (@x - other.x, @y - other.y)

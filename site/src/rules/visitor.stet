@@ -4,7 +4,7 @@ import ./birds { Bird }
 import ./choice { Mood }
 import ./clock { last_tick, ticks_a_minute }
 import ./garden { Garden }
-import ./outlook { Hindrance, Outlook }
+import ./outlook { Decision, Hindrance, Outlook }
 import ./perches { Perch }
 import ./spot { Spot, spruce }
 import ./station { Ending, Station }
@@ -59,7 +59,32 @@ pub fn Visitor.asleep(bird: Bird, edit rng: Rng) -> Visitor {
   }
 }
 
+spec fn Visitor.is_following(self, decision: Decision) -> Bool {
+  match decision {
+    :go(feeder) =>
+      @activity is :flying(flight) and flight.to is :perch(aim) and aim.feeder == feeder
+    :stay(hindrance) => @activity is :waiting(wait) and wait.hindrance == hindrance
+  }
+}
+
 pub fn Visitor.take_turn(edit self, edit world: World) {
+  spec seen = (old world).outlook()
+
+  // A bird that has rested decides by what it has eaten itself, and does as it has decided.
+  claim if old @activity is :waiting(rest) {
+    if rest.until <= seen.tick < last_departure {
+      @is_following(seen.decide(@bird, @eaten))
+    } else {
+      self == old self
+    }
+  }
+
+  // On a perch, it goes by the hunger that it landed with.
+  claim if @activity is :feeding(meal) {
+    meal.mood
+      == if old @activity is :feeding(earlier) { earlier.mood } else { seen.mood(@bird, @eaten) }
+  }
+
   now = world.station.now()
   match copy @activity {
     :waiting(wait) => if now >= wait.until { @look_out(wait.cover, edit world) }
@@ -74,7 +99,7 @@ fn Visitor.look_out(edit self, cover: Spot, edit world: World) {
 
   until = now + world.rng.between(3, 8)
   outlook = world.outlook()
-  match outlook.decide(@bird, outlook.mood(@bird, @eaten)) {
+  match outlook.decide(@bird, @eaten) {
     :stay(hindrance) => @activity = :waiting(Wait { cover, until, hindrance })
     :go(feeder) => {
       perch = outlook.perch_for(@bird, feeder) else panic("a bird chose a feeder with no perch")
