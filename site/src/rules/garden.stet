@@ -1,6 +1,8 @@
 // An arrangement of feeders and brush piles.
 import json { Json }
+import ./birds { Bird }
 import ./feeders { Feeder, Style }
+import ./perches { Perch }
 import ./seeds { Seed }
 import ./spot { Spot, spruce }
 
@@ -35,6 +37,13 @@ pub fn Garden.spot_of(self, piece: Piece) -> Spot? {
     :feeder(index) => @feeders.get(index)?.spot
     :brush_pile(index) => @brush_piles.get(index)
   }
+}
+
+// The perch is one that its feeder has, and the bird can eat from that feeder.
+pub spec fn Garden.offers(self, bird: Bird, perch: Perch) -> Bool {
+  @feeders.get(perch.feeder) is some(hung)
+    and perch.slot < hung.style.perches
+    and hung.handling_for(bird) is not none
 }
 
 pub fn Garden.nearest_cover(self, from: Spot) -> Spot {

@@ -1,6 +1,5 @@
 // A whole morning, which is worked out before it's shown. The same garden on the same day always
 // gives the same morning, so any moment of it can be watched again.
-import random
 import ./birds { Bird }
 import ./clock { last_tick }
 import ./garden { Garden }
@@ -17,23 +16,24 @@ pub type Morning {
   // What each bird was doing at each tick.
   flocks: List<List<Visitor>>,
 }
+  claim @station.stands_in(@garden)
 
 pub fn Morning.new(garden: Garden, day: Int) -> Morning {
   claim result.garden == garden and result.day == day and result.forecast == weather.forecast(day)
 
-  forecast = weather.forecast(day)
-  filled = garden.feeders.map(feeder => feeder.capacity())
-  var world = World { garden, forecast, station: Station(filled), rng: random.new(day) }
-  var flock = Bird.all.map(bird => Visitor.asleep(bird, edit world.rng))
+  var world = World(garden, day)
+  var flock = world.roost()
   var flocks = List<List<Visitor>>()
-  for _ in 0..=last_tick {
-    // Turns go by rank, so a bird that loses its perch takes off in that same tick.
-    for edit visitor in flock { visitor.take_turn(edit world) }
-    world.station.end_tick()
+  for _ in 0..last_tick + 1 {
+    invariant world.hosts(flock)
+      and world.garden == garden
+      and world.forecast == weather.forecast(day)
+
+    world.play_tick(edit flock)
     flocks.push(flock)
   }
 
-  Morning { day, garden, forecast, station: world.station, flocks }
+  Morning { day, garden, forecast: world.forecast, station: world.station, flocks }
 }
 
 pub fn Morning.visitor(self, bird: Bird, tick: Int) -> Visitor { @flocks[tick][Int(bird)] }

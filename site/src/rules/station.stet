@@ -1,6 +1,7 @@
 // The feeding station's perches, its seed and its record of visits. Birds can only change these by
 // the calls here, so the claims hold however the birds behave.
 import ./birds { Bird }
+import ./garden { Garden }
 import ./perches { Perch, Perches, Stay }
 
 // Why a bird left its perch.
@@ -53,6 +54,16 @@ spec fn shows(film: [Snapshot], bird: Bird, perch: Perch, from: Int, to: Int) ->
 pub proof fn visits_never_clash(station: Station, a: Visit, b: Visit) {
   require station.visits.has(a) and station.visits.has(b) and a.from <= b.from < a.to
   claim (a.bird == b.bird) == (a.perch == b.perch)
+}
+
+// Each feeder was full at dawn, and birds have only ever sat where the garden has room for them.
+pub spec fn Station.stands_in(self, garden: Garden) -> Bool {
+  @filled == garden.feeders.map(feeder => feeder.capacity())
+    and (every bird, stay in @perches.stays { garden.offers(bird, stay.perch) })
+    and (every visit in @visits { garden.offers(visit.bird, visit.perch) })
+    and every snapshot in @film {
+      every bird, stay in snapshot.perches.stays { garden.offers(bird, stay.perch) }
+    }
 }
 
 pub fn Station.new(filled: [Int]) -> Station {

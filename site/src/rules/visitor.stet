@@ -33,7 +33,38 @@ pub type Activity = waiting(Wait) | flying(Flight) | feeding(Bout)
 pub data Visitor { bird: Bird, activity: Activity, eaten: Int = 0 }
 
 // All that the birds share.
-pub data World { garden: Garden, forecast: Forecast, station: Station, rng: Rng }
+pub type World {
+  pub readonly garden: Garden,
+  pub readonly forecast: Forecast,
+  pub readonly station: Station,
+  rng: Rng,
+}
+  claim @station.stands_in(@garden)
+
+pub fn World.new(garden: Garden, day: Int) -> World {
+  station = Station(garden.feeders.map(feeder => feeder.capacity()))
+  World { garden, forecast: weather.forecast(day), station, rng: random.new(day) }
+}
+
+// The flock has each bird once, in pecking order.
+pub spec fn World.hosts(self, flock: [Visitor]) -> Bool {
+  flock.size == Bird.all.size
+    and every at, visitor in flock { Int(visitor.bird) == at and visitor.belongs_in(self) }
+}
+
+// Turns go by rank, so a bird that loses its perch takes off in that same tick.
+pub fn World.play_tick(edit self, edit flock: [Visitor]) {
+  proved require @hosts(flock)
+  claim @hosts(flock) and @garden == old @garden and @forecast == old @forecast
+
+  for at in 0..flock.size {
+    invariant @hosts(flock) and @follows(old self)
+
+    flock[at].take_turn(edit self)
+  }
+
+  @station.end_tick()
+}
 
 fn World.outlook(self) -> Outlook {
   Outlook {
@@ -52,11 +83,33 @@ fn World.spot_of(self, place: Place) -> Spot {
   }
 }
 
-pub fn Visitor.asleep(bird: Bird, edit rng: Rng) -> Visitor {
-  Visitor {
-    bird,
-    activity: :waiting(Wait { cover: spruce, until: rng.between(1, 3 * ticks_a_minute) }),
+// The flock at dawn, asleep in the spruce.
+pub fn World.roost(edit self) -> List<Visitor> {
+  claim @hosts(result) and identical(self, World { ..old self, rng: @rng })
+
+  var flock = List<Visitor>()
+  for bird in Bird.all {
+    until = @rng.between(1, 3 * ticks_a_minute)
+    flock.push(Visitor { bird, activity: :waiting(Wait { cover: spruce, until }) })
   }
+
+  flock
+}
+
+// What a bird is doing makes sense in this world.
+spec fn Visitor.belongs_in(self, world: World) -> Bool {
+  match @activity {
+    :waiting(_) => true
+    :flying(flight) => if flight.to is :perch(aim) { world.garden.offers(@bird, aim) }
+    :feeding(bout) => world.garden.offers(@bird, bout.perch)
+  }
+}
+
+// What any bird's turn leaves alone.
+spec fn World.follows(self, before: World) -> Bool {
+  @garden == before.garden
+    and @forecast == before.forecast
+    and identical(@station.film, before.station.film)
 }
 
 spec fn Visitor.is_following(self, decision: Decision) -> Bool {
@@ -67,8 +120,10 @@ spec fn Visitor.is_following(self, decision: Decision) -> Bool {
   }
 }
 
-pub fn Visitor.take_turn(edit self, edit world: World) {
+fn Visitor.take_turn(edit self, edit world: World) {
   spec seen = (old world).outlook()
+  proved require @belongs_in(world)
+  claim @bird == old @bird and @belongs_in(world) and world.follows(old world)
 
   // A bird that has rested decides by what it has eaten itself, and does as it has decided.
   claim if old @activity is :waiting(rest) {
@@ -109,6 +164,8 @@ fn Visitor.look_out(edit self, cover: Spot, edit world: World) {
 }
 
 fn Visitor.arrive(edit self, flight: Flight, edit world: World) {
+  proved require @activity == :flying(flight) and @belongs_in(world)
+
   match flight.to {
     :perch(perch) => @try_to_land(perch, edit world)
     :cover(cover) => {
@@ -120,6 +177,8 @@ fn Visitor.arrive(edit self, flight: Flight, edit world: World) {
 
 // Things may have changed at the feeder since the bird set out.
 fn Visitor.try_to_land(edit self, aim: Perch, edit world: World) {
+  proved require world.garden.offers(@bird, aim)
+
   now = world.station.now()
   ends = now + world.rng.between(18, 30) * (if @bird.is_bully() { 2 } else { 1 })
   outlook = world.outlook()
