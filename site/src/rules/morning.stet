@@ -4,7 +4,7 @@ import ./birds { Bird }
 import ./clock { last_tick }
 import ./garden { Garden }
 import ./outlook { Outlook, breakfast }
-import ./station { Station, Visit }
+import ./station { Snapshot, Station, Visit }
 import ./visitor { Visitor, World }
 import ./weather { Forecast }
 
@@ -17,6 +17,18 @@ pub type Morning {
   flocks: List<List<Visitor>>,
 }
   claim @station.stands_in(@garden)
+  claim @flocks.size == last_tick + 1 and agree(@flocks, @station.film)
+  // Every visit is over by 8:00.
+  claim every bird: Bird { @station.perches.perch_of(bird) is none }
+
+// At each tick, the birds that the page draws are on just the perches that the film has them on.
+spec fn agree(flocks: [List<Visitor>], film: [Snapshot]) -> Bool {
+  flocks.size == film.size and every tick, flock in flocks {
+    flock.size == Bird.all.size and every at, visitor in flock {
+      Int(visitor.bird) == at and visitor.perch() == film[tick].perches.perch_of(visitor.bird)
+    }
+  }
+}
 
 pub fn Morning.new(garden: Garden, day: Int) -> Morning {
   claim result.garden == garden and result.day == day and result.forecast == weather.forecast(day)
@@ -24,13 +36,18 @@ pub fn Morning.new(garden: Garden, day: Int) -> Morning {
   var world = World(garden, day)
   var flock = world.roost()
   var flocks = List<List<Visitor>>()
-  for _ in 0..last_tick + 1 {
+  for tick in 0..last_tick + 1 {
+    invariant flocks.size == tick and agree(flocks, world.station.film)
     invariant world.hosts(flock)
       and world.garden == garden
       and world.forecast == weather.forecast(day)
 
     world.play_tick(edit flock)
     flocks.push(flock)
+  }
+
+  prove every bird: Bird {
+    flock[Int(bird)].bird == bird and world.station.perches.perch_of(bird) is none
   }
 
   Morning { day, garden, forecast: world.forecast, station: world.station, flocks }

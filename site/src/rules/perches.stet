@@ -31,6 +31,17 @@ pub spec fn Perches.is_open_to(self, bird: Bird, perch: Perch) -> Bool {
   if @sitter(perch) is some(other) { bird.outranks(other) } else { true }
 }
 
+// Every other bird is where it was, unless it's of a lower rank and this bird has taken its perch.
+pub spec fn Perches.only_yielded_to(self, bird: Bird, before: Perches) -> Bool {
+  every other: Bird {
+    other == bird
+      or @perch_of(other) == before.perch_of(other)
+      or (bird.outranks(other)
+        and @perch_of(other) is none
+        and @perch_of(bird) == before.perch_of(other))
+  }
+}
+
 pub fn Perches.seat(edit self, bird: Bird, stay: Stay) {
   proved require every other, taken in @stays { other == bird or taken.perch != stay.perch }
 

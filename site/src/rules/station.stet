@@ -44,6 +44,13 @@ pub type Station {
     shows(@film, bird, stay.perch, stay.since, @film.size)
       and (stay.since < @film.size or stay.seeds == 0)
   }
+  // No time on a perch is left out: it's part of a visit that's recorded, or that's still going on.
+  claim every tick, snapshot in @film {
+    every bird, _ in snapshot.perches.stays {
+      (any visit in @visits { visit.bird == bird and visit.from <= tick < visit.to })
+        or (@perches.stays.get(bird) is some(stay) and stay.since <= tick)
+    }
+  }
 
 spec fn shows(film: [Snapshot], bird: Bird, perch: Perch, from: Int, to: Int) -> Bool {
   0 <= from <= to <= film.size
@@ -91,6 +98,8 @@ pub fn Station.land(edit self, bird: Bird, perch: Perch) -> Bool {
   claim every other: Bird {
     if other.outranks(bird) { @perches.perch_of(other) == (old @perches).perch_of(other) }
   }
+
+  claim @perches.only_yielded_to(bird, old @perches)
 
   if @perches.perch_of(bird) is not none { return false }
   if @perches.sitter(perch) is some(other) {

@@ -5,9 +5,9 @@ import ./choice { Mood }
 import ./clock { last_tick, ticks_a_minute }
 import ./garden { Garden }
 import ./outlook { Decision, Hindrance, Outlook }
-import ./perches { Perch }
+import ./perches { Perch, Perches }
 import ./spot { Spot, spruce }
-import ./station { Ending, Station }
+import ./station { Ending, Snapshot, Station }
 import ./weather { Forecast }
 
 // Everyone leaves the feeders in time to be back in cover when the morning ends.
@@ -48,17 +48,34 @@ pub fn World.new(garden: Garden, day: Int) -> World {
 
 // The flock has each bird once, in pecking order.
 pub spec fn World.hosts(self, flock: [Visitor]) -> Bool {
-  flock.size == Bird.all.size
-    and every at, visitor in flock { Int(visitor.bird) == at and visitor.belongs_in(self) }
+  flock.size == Bird.all.size and every at, visitor in flock {
+    Int(visitor.bird) == at
+      and visitor.belongs_in(self)
+      and visitor.is_on_time(@station.now())
+      and visitor.perch() == @station.perches.perch_of(visitor.bird)
+  }
 }
 
 // Turns go by rank, so a bird that loses its perch takes off in that same tick.
 pub fn World.play_tick(edit self, edit flock: [Visitor]) {
   proved require @hosts(flock)
   claim @hosts(flock) and @garden == old @garden and @forecast == old @forecast
+  claim identical(
+    @station.film,
+    old @station.film + [Snapshot { perches: @station.perches, stock: @station.stock }],
+  )
 
   for at in 0..flock.size {
-    invariant @hosts(flock) and @follows(old self)
+    invariant @follows(old self)
+    invariant every i, visitor in flock { Int(visitor.bird) == i and visitor.belongs_in(self) }
+    invariant every i, visitor in flock {
+      visitor.is_on_time(@station.now() + (if i < at { 1 } else { 0 }))
+    }
+
+    invariant every i, visitor in flock {
+      visitor.perch() == @station.perches.perch_of(visitor.bird)
+        or (i >= at and visitor.ousted_by(@station.perches) is some(rival) and Int(rival) < at)
+    }
 
     flock[at].take_turn(edit self)
   }
@@ -85,6 +102,7 @@ fn World.spot_of(self, place: Place) -> Spot {
 
 // The flock at dawn, asleep in the spruce.
 pub fn World.roost(edit self) -> List<Visitor> {
+  proved require identical(@station, Station(@station.filled))
   claim @hosts(result) and identical(self, World { ..old self, rng: @rng })
 
   var flock = List<Visitor>()
@@ -105,6 +123,25 @@ spec fn Visitor.belongs_in(self, world: World) -> Bool {
   }
 }
 
+// The perch that the page draws this bird on.
+pub spec fn Visitor.perch(self) -> Perch? {
+  if @activity is :feeding(bout) { bout.perch } else { none }
+}
+
+// The bird that has just taken this one's perch, which it finds out on its own turn.
+spec fn Visitor.ousted_by(self, perches: Perches) -> Bird? {
+  if perches.perch_of(@bird) is none { perches.sitter(try @perch()) } else { none }
+}
+
+// Nobody lands, or stays on a perch, after closing time.
+spec fn Visitor.is_on_time(self, tick: Int) -> Bool {
+  match @activity {
+    :waiting(_) => true
+    :flying(flight) => if flight.to is :perch(_) { tick <= flight.arrives < closing_tick }
+    :feeding(_) => tick <= closing_tick
+  }
+}
+
 // What any bird's turn leaves alone.
 spec fn World.follows(self, before: World) -> Bool {
   @garden == before.garden
@@ -122,8 +159,12 @@ spec fn Visitor.is_following(self, decision: Decision) -> Bool {
 
 fn Visitor.take_turn(edit self, edit world: World) {
   spec seen = (old world).outlook()
-  proved require @belongs_in(world)
+  proved require @belongs_in(world) and @is_on_time(seen.tick)
+  proved require @perch() == seen.perches.perch_of(@bird) or @ousted_by(seen.perches) is not none
   claim @bird == old @bird and @belongs_in(world) and world.follows(old world)
+  claim @is_on_time(seen.tick + 1)
+  claim @perch() == world.station.perches.perch_of(@bird)
+  claim world.station.perches.only_yielded_to(@bird, seen.perches)
 
   // A bird that has rested decides by what it has eaten itself, and does as it has decided.
   claim if old @activity is :waiting(rest) {
