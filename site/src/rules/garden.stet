@@ -46,6 +46,11 @@ pub spec fn Garden.offers(self, bird: Bird, perch: Perch) -> Bool {
     and hung.handling_for(bird) is not none
 }
 
+// The energy in one seed from this perch's feeder.
+pub spec fn Garden.energy_at(self, perch: Perch) -> Int {
+  @feeders.get(perch.feeder)?.seed.energy else 0
+}
+
 pub fn Garden.nearest_cover(self, from: Spot) -> Spot {
   claim result == spruce or @brush_piles.has(result)
   claim from.distance(result) <= from.distance(spruce)

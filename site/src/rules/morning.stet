@@ -18,6 +18,7 @@ pub type Morning {
 }
   claim @station.stands_in(@garden)
   claim @flocks.size == last_tick + 1 and agree(@flocks, @station.film)
+  claim have_eaten_what_they_took(@flocks, @station, @garden)
   // Every visit is over by 8:00.
   claim every bird: Bird { @station.perches.perch_of(bird) is none }
 
@@ -30,6 +31,19 @@ spec fn agree(flocks: [List<Visitor>], film: [Snapshot]) -> Bool {
   }
 }
 
+// At each tick, a bird's breakfast is just the seeds that it has taken.
+spec fn have_eaten_what_they_took(
+  flocks: [List<Visitor>],
+  station: Station,
+  garden: Garden,
+) -> Bool {
+  every tick, flock in flocks {
+    every visitor in flock {
+      visitor.eaten == station.energy_taken(garden, visitor.bird, tick)
+    }
+  }
+}
+
 pub fn Morning.new(garden: Garden, day: Int) -> Morning {
   claim result.garden == garden and result.day == day and result.forecast == weather.forecast(day)
 
@@ -38,6 +52,7 @@ pub fn Morning.new(garden: Garden, day: Int) -> Morning {
   var flocks = List<List<Visitor>>()
   for tick in 0..last_tick + 1 {
     invariant flocks.size == tick and agree(flocks, world.station.film)
+    invariant have_eaten_what_they_took(flocks, world.station, garden)
     invariant world.hosts(flock)
       and world.garden == garden
       and world.forecast == weather.forecast(day)
@@ -67,6 +82,11 @@ pub fn Morning.outlook(self, tick: Int) -> Outlook {
 
 // How much of its breakfast a bird has had by this tick. It's only 100 when that's complete.
 pub fn Morning.percent_fed(self, bird: Bird, tick: Int) -> Int {
+  spec taken = @station.energy_taken(@garden, bird, tick)
+  spec needed = bird.appetite * @forecast.weather.appetite_percent / 100
+  claim result == if taken >= needed { 100 } else { 100 * taken / needed }
+  claim (result == 100) == (taken >= needed)
+
   min(100, 100 * @visitor(bird, tick).eaten / breakfast(bird, @forecast.weather))
 }
 

@@ -73,6 +73,28 @@ pub spec fn Station.stands_in(self, garden: Garden) -> Bool {
     }
 }
 
+// The energy in the seeds that a bird had taken by a tick, on the visits that were over and the one
+// that it was in the middle of.
+pub spec fn Station.energy_taken(self, garden: Garden, bird: Bird, tick: Size) -> Int {
+  opaque
+  stay = (@film.get(tick)?.perches else @perches).stays.get(bird)
+  unfinished = if stay is some(it) { it.seeds * garden.energy_at(it.perch) } else { 0 }
+  unfinished + @visits.sum(it => {
+    if it.bird == bird and it.to <= tick { it.seeds * garden.energy_at(it.perch) } else { 0 }
+  })
+}
+
+// No bird has gained or lost a seed, now or in the past.
+spec fn Station.has_fed_as(self, before: Station) -> Bool {
+  every garden: Garden {
+    every bird: Bird {
+      every tick: Size {
+        @energy_taken(garden, bird, tick) == before.energy_taken(garden, bird, tick)
+      }
+    }
+  }
+}
+
 pub fn Station.new(filled: [Int]) -> Station {
   require filled.all(seeds => seeds >= 0)
 
@@ -83,6 +105,12 @@ pub fn Station.now(self) -> Size { @film.size }
 
 pub fn Station.end_tick(edit self) {
   claim identical(@film, old @film + [Snapshot { perches: @perches, stock: @stock }])
+  claim @has_fed_as(old self)
+  claim every garden: Garden {
+    every bird: Bird {
+      @energy_taken(garden, bird, @now()) == @energy_taken(garden, bird, old @now())
+    }
+  }
 
   @film.push(Snapshot { perches: @perches, stock: @stock })
 }
@@ -100,6 +128,7 @@ pub fn Station.land(edit self, bird: Bird, perch: Perch) -> Bool {
   }
 
   claim @perches.only_yielded_to(bird, old @perches)
+  claim @has_fed_as(old self)
 
   if @perches.perch_of(bird) is not none { return false }
   if @perches.sitter(perch) is some(other) {
@@ -122,6 +151,22 @@ pub fn Station.take_seed(edit self, bird: Bird) -> Bool {
     @stock[feeder] == (old @stock)[feeder] - (if is_source { 1 } else { 0 })
   }
 
+  // The seed goes to this bird, and to no other.
+  claim every garden: Garden {
+    every other: Bird {
+      every tick: Size {
+        is_gainer = result and other == bird and tick >= @film.size
+        gain = if is_gainer and @perches.perch_of(bird) is some(perch) {
+          garden.energy_at(perch)
+        } else {
+          0
+        }
+
+        @energy_taken(garden, other, tick) == (old self).energy_taken(garden, other, tick) + gain
+      }
+    }
+  }
+
   claim if result { @perches.perch_of(bird) is not none } else { identical(self, old self) }
 
   stay = copy @perches.stays.get(bird) else return false
@@ -133,6 +178,7 @@ pub fn Station.take_seed(edit self, bird: Bird) -> Bool {
 
 pub fn Station.leave(edit self, bird: Bird, ending: Ending) {
   claim @perches.perch_of(bird) is none
+  claim @has_fed_as(old self)
   claim every other: Bird {
     other == bird or @perches.perch_of(other) == (old @perches).perch_of(other)
   }

@@ -52,6 +52,7 @@ pub spec fn World.hosts(self, flock: [Visitor]) -> Bool {
     Int(visitor.bird) == at
       and visitor.belongs_in(self)
       and visitor.is_on_time(@station.now())
+      and visitor.eaten == @fed(visitor.bird)
       and visitor.perch() == @station.perches.perch_of(visitor.bird)
   }
 }
@@ -59,14 +60,18 @@ pub spec fn World.hosts(self, flock: [Visitor]) -> Bool {
 // Turns go by rank, so a bird that loses its perch takes off in that same tick.
 pub fn World.play_tick(edit self, edit flock: [Visitor]) {
   proved require @hosts(flock)
-  claim @hosts(flock) and @garden == old @garden and @forecast == old @forecast
+  claim @hosts(flock) and @follows(old self)
   claim identical(
     @station.film,
     old @station.film + [Snapshot { perches: @station.perches, stock: @station.stock }],
   )
+  claim every visitor in flock {
+    visitor.eaten == @station.energy_taken(@garden, visitor.bird, old @station.now())
+  }
 
   for at in 0..flock.size {
-    invariant @follows(old self)
+    invariant @follows(old self) and identical(@station.film, old @station.film)
+    invariant every visitor in flock { visitor.eaten == @fed(visitor.bird) }
     invariant every i, visitor in flock { Int(visitor.bird) == i and visitor.belongs_in(self) }
     invariant every i, visitor in flock {
       visitor.is_on_time(@station.now() + (if i < at { 1 } else { 0 }))
@@ -114,6 +119,9 @@ pub fn World.roost(edit self) -> List<Visitor> {
   flock
 }
 
+// The energy in all the seeds that a bird has taken so far.
+spec fn World.fed(self, bird: Bird) -> Int { @station.energy_taken(@garden, bird, @station.now()) }
+
 // What a bird is doing makes sense in this world.
 spec fn Visitor.belongs_in(self, world: World) -> Bool {
   match @activity {
@@ -142,11 +150,13 @@ spec fn Visitor.is_on_time(self, tick: Int) -> Bool {
   }
 }
 
-// What any bird's turn leaves alone.
+// What no turn changes.
 spec fn World.follows(self, before: World) -> Bool {
-  @garden == before.garden
-    and @forecast == before.forecast
-    and identical(@station.film, before.station.film)
+  @garden == before.garden and @forecast == before.forecast and every bird: Bird {
+    every tick in 0..before.station.now() {
+      @station.energy_taken(@garden, bird, tick) == before.station.energy_taken(@garden, bird, tick)
+    }
+  }
 }
 
 spec fn Visitor.is_following(self, decision: Decision) -> Bool {
@@ -162,7 +172,10 @@ fn Visitor.take_turn(edit self, edit world: World) {
   proved require @belongs_in(world) and @is_on_time(seen.tick)
   proved require @perch() == seen.perches.perch_of(@bird) or @ousted_by(seen.perches) is not none
   claim @bird == old @bird and @belongs_in(world) and world.follows(old world)
+  claim identical(world.station.film, old world.station.film)
   claim @is_on_time(seen.tick + 1)
+  claim world.fed(@bird) - (old world).fed(@bird) == @eaten - old @eaten
+  claim every other: Bird { other == @bird or world.fed(other) == (old world).fed(other) }
   claim @perch() == world.station.perches.perch_of(@bird)
   claim world.station.perches.only_yielded_to(@bird, seen.perches)
 
