@@ -19,6 +19,7 @@ pub type Morning {
   claim @station.stands_in(@garden)
   claim @flocks.size == last_tick + 1 and agree(@flocks, @station.film)
   claim have_eaten_what_they_took(@flocks, @station, @garden)
+  claim are_honest(@flocks, @garden, @forecast, @station.stock)
   // Every visit is over by 8:00.
   claim every bird: Bird { @station.perches.perch_of(bird) is none }
 
@@ -44,6 +45,18 @@ spec fn have_eaten_what_they_took(
   }
 }
 
+// Whatever has held a bird back is true of the garden, with this much seed left.
+spec fn are_honest(
+  flocks: [List<Visitor>],
+  garden: Garden,
+  forecast: Forecast,
+  stock: [Int],
+) -> Bool {
+  every flock in flocks {
+    every visitor in flock { visitor.is_honest(garden, forecast, stock) }
+  }
+}
+
 pub fn Morning.new(garden: Garden, day: Int) -> Morning {
   claim result.garden == garden and result.day == day and result.forecast == weather.forecast(day)
 
@@ -57,6 +70,8 @@ pub fn Morning.new(garden: Garden, day: Int) -> Morning {
       and world.garden == garden
       and world.forecast == weather.forecast(day)
 
+    invariant are_honest(flocks, garden, world.forecast, world.station.stock)
+
     world.play_tick(edit flock)
     flocks.push(flock)
   }
@@ -68,7 +83,13 @@ pub fn Morning.new(garden: Garden, day: Int) -> Morning {
   Morning { day, garden, forecast: world.forecast, station: world.station, flocks }
 }
 
-pub fn Morning.visitor(self, bird: Bird, tick: Int) -> Visitor { @flocks[tick][Int(bird)] }
+pub fn Morning.visitor(self, bird: Bird, tick: Int) -> Visitor {
+  claim result.bird == bird and result.is_honest(@garden, @forecast, @station.stock)
+  claim result.perch() == @station.film[tick].perches.perch_of(bird)
+  claim result.eaten == @station.energy_taken(@garden, bird, tick)
+
+  @flocks[tick][Int(bird)]
+}
 
 pub fn Morning.outlook(self, tick: Int) -> Outlook {
   Outlook {

@@ -8,8 +8,24 @@ import ./visitor { Errand }
 
 pub type Obstacle = nothing_suits | seed_gone | too_exposed | bullied_by(Bird) | crowded | slow_seed
 
+// What the advice for each obstacle relies on.
+pub spec fn Obstacle.is_real(self, of: Morning, bird: Bird) -> Bool {
+  why: Hindrance = match self {
+    :nothing_suits => :nothing_suits
+    :seed_gone => :seed_gone
+    :too_exposed => :too_exposed
+    :bullied_by(bully) => :afraid_of(bully)
+    :crowded | :slow_seed => return true
+  }
+
+  why.is_real(bird, of.garden, of.forecast, of.station.stock)
+}
+
 // This is none for a bird that had its breakfast.
 pub fn main_obstacle(of: Morning, bird: Bird) -> Obstacle? {
+  claim (result is none) == (of.percent_fed(bird, last_tick) == 100)
+  claim if result is some(found) { found.is_real(of, bird) }
+
   if of.percent_fed(bird, last_tick) == 100 { return none }
 
   var ticks_lost = Map<Obstacle, Int>()
@@ -17,7 +33,11 @@ pub fn main_obstacle(of: Morning, bird: Bird) -> Obstacle? {
 
   // The rest that follows a flight is put down to whatever caused the flight.
   var cause: Obstacle? = none
-  for tick in 0..=last_tick {
+  for tick in 0..last_tick + 1 {
+    invariant if cause is some(found) { found.is_real(of, bird) }
+    invariant ticks_lost.has(:slow_seed)
+      and every found, _ in ticks_lost { found.is_real(of, bird) }
+
     match of.visitor(bird, tick).activity {
       :feeding(_) => cause = none
       :flying(flight) => cause = behind_flight(flight.errand)

@@ -23,6 +23,62 @@ pub type Hindrance =
   | no_perch
   | hawk
 
+// A feeder that this bird can eat from is empty.
+pub spec fn has_run_out(garden: Garden, stock: [Int], bird: Bird) -> Bool {
+  any index, hung in garden.feeders {
+    hung.handling_for(bird) is not none and index < stock.size and stock[index] <= 0
+  }
+}
+
+// With no bully or hawk about, this bird might still not dare any feeder that it can eat from.
+pub spec fn is_daunting(garden: Garden, bird: Bird) -> Bool {
+  opaque
+  least = Mood { hunger: if bird.is_bully() { 0 } else { peckish }, timidity: bird.timidity }
+  every feeder, hung in garden.feeders {
+    if hung.handling_for(bird) is some(handling) {
+      exposure = u16(garden.exposure(hung.spot))
+      not least.dares(Prospect { feeder, energy: hung.seed.energy, handling, exposure })
+    }
+  }
+}
+
+// What a hindrance says of the garden. It stays true all morning, since no feeder is refilled.
+pub spec fn Hindrance.is_real(
+  self,
+  bird: Bird,
+  garden: Garden,
+  forecast: Forecast,
+  stock: [Int],
+) -> Bool {
+  opaque
+  can_eat = garden.feeders.any(hung => hung.handling_for(bird) is not none)
+  match self {
+    :nothing_suits => not can_eat
+    :seed_gone => has_run_out(garden, stock, bird)
+    :too_exposed => can_eat and (forecast.hawk_at is not none or is_daunting(garden, bird))
+    :afraid_of(bully) => bully.is_bully()
+    :content | :no_perch | :hawk => true
+  }
+}
+
+pub spec fn never_refilled(before: [Int], after: [Int]) -> Bool {
+  after.size == before.size and every feeder, left in after { left <= before[feeder] }
+}
+
+pub proof fn stays_real(
+  why: Hindrance,
+  bird: Bird,
+  garden: Garden,
+  forecast: Forecast,
+  before: [Int],
+  after: [Int],
+) {
+  about why.is_real(bird, garden, forecast, before), why.is_real(bird, garden, forecast, after)
+  claim if why.is_real(bird, garden, forecast, before) and never_refilled(before, after) {
+    why.is_real(bird, garden, forecast, after)
+  }
+}
+
 pub type Decision = go(feeder: Size) | stay(Hindrance)
 
 pub data Outlook {
@@ -163,6 +219,8 @@ pub fn Outlook.decide(self, bird: Bird, eaten: Int) -> Decision {
     every feeder: Size { @pull(bird, own, feeder) <= 0 }
   }
 
+  claim if result is :stay(why) { why.is_real(bird, @garden, @forecast, @stock) }
+
   if @forecast.is_hawk_overhead(@tick) { return :stay(:hawk) }
   mood = @mood(bird, eaten)
   if mood.hunger < peckish and not bird.is_bully() { return :stay(:content) }
@@ -183,7 +241,28 @@ pub fn Outlook.decide(self, bird: Bird, eaten: Int) -> Decision {
 
   if mood.choose(open) is some(chosen) { return :go(chosen.feeder) }
 
+  proof shyness_is_real(self, bird, mood, suitable)
   :stay(@hindrance(bird, mood, suitable))
+}
+
+proof fn shyness_is_real(outlook: Outlook, bird: Bird, mood: Mood, suitable: [Prospect]) {
+  require mood.timidity == bird.timidity and (mood.hunger >= peckish or bird.is_bully())
+  require every index in 0..outlook.garden.feeders.size {
+    outlook.garden.feeders[index].handling_for(bird) is none
+      or (outlook.prospect(bird, index) is some(seen) and suitable.has(seen))
+  }
+
+  claim if outlook.forecast.hawk_at is none
+      and suitable.all(seen => not mood.dares(Prospect { ..seen, menace: 0 })) {
+    is_daunting(outlook.garden, bird)
+  }
+
+  least = Mood { ..mood, hunger: if bird.is_bully() { 0 } else { peckish } }
+  prove every seen in suitable {
+    least.appeal(Prospect { ..seen, menace: 0 }) <= mood.appeal(Prospect { ..seen, menace: 0 })
+  } by {
+    choice.hunger_makes_bolder(least, mood.hunger, Prospect { ..seen, menace: 0 })
+  }
 }
 
 fn Outlook.is_open_to(self, bird: Bird, feeder: Size) -> Bool {
@@ -193,7 +272,11 @@ fn Outlook.is_open_to(self, bird: Bird, feeder: Size) -> Bool {
 fn Outlook.prospects(self, bird: Bird) -> List<Prospect> {
   claim every found in result { @prospect(bird, found.feeder) == found }
   claim every index in 0..@garden.feeders.size {
-    if @prospect(bird, index) is some(found) { result.has(found) }
+    if @prospect(bird, index) is some(found) {
+      result.has(found)
+    } else {
+      @garden.feeders[index].handling_for(bird) is none
+    }
   }
 
   var all = List<Prospect>()
@@ -206,6 +289,17 @@ fn Outlook.prospects(self, bird: Bird) -> List<Prospect> {
 
 // Of the things that keep a bird from the feeders, this finds the one that's nearest to success.
 fn Outlook.hindrance(self, bird: Bird, mood: Mood, suitable: [Prospect]) -> Hindrance {
+  claim result is :too_exposed | :seed_gone | :afraid_of(_) | :no_perch
+  claim if result == :too_exposed {
+    every seen in suitable { not mood.dares(Prospect { ..seen, menace: 0 }) }
+  }
+
+  claim if result == :seed_gone and not suitable.is_empty() {
+    any seen in suitable { seen.feeder < @stock.size and @stock[seen.feeder] <= 0 }
+  }
+
+  claim if result is :afraid_of(feared) { feared.is_bully() and feared.outranks(bird) }
+
   tempting = suitable.filter(prospect => mood.dares(Prospect { ..prospect, menace: 0 }))
   stocked = tempting.filter(prospect => @stock[prospect.feeder] > 0)
   best = stocked.max_by(prospect => mood.appeal(prospect)) else {

@@ -4,7 +4,7 @@ import ./birds { Bird }
 import ./choice { Mood }
 import ./clock { last_tick, ticks_a_minute }
 import ./garden { Garden }
-import ./outlook { Decision, Hindrance, Outlook }
+import ./outlook { Decision, Hindrance, Outlook, never_refilled }
 import ./perches { Perch, Perches }
 import ./spot { Spot, spruce }
 import ./station { Ending, Snapshot, Station }
@@ -53,6 +53,7 @@ pub spec fn World.hosts(self, flock: [Visitor]) -> Bool {
       and visitor.belongs_in(self)
       and visitor.is_on_time(@station.now())
       and visitor.eaten == @fed(visitor.bird)
+      and visitor.is_honest(@garden, @forecast, @station.stock)
       and visitor.perch() == @station.perches.perch_of(visitor.bird)
   }
 }
@@ -72,6 +73,7 @@ pub fn World.play_tick(edit self, edit flock: [Visitor]) {
   for at in 0..flock.size {
     invariant @follows(old self) and identical(@station.film, old @station.film)
     invariant every visitor in flock { visitor.eaten == @fed(visitor.bird) }
+    invariant every visitor in flock { visitor.is_honest(@garden, @forecast, @station.stock) }
     invariant every i, visitor in flock { Int(visitor.bird) == i and visitor.belongs_in(self) }
     invariant every i, visitor in flock {
       visitor.is_on_time(@station.now() + (if i < at { 1 } else { 0 }))
@@ -131,6 +133,19 @@ spec fn Visitor.belongs_in(self, world: World) -> Bool {
   }
 }
 
+// The reason that a bird has for staying in cover, or for leaving an empty feeder.
+pub spec fn Visitor.complaint(self) -> Hindrance? {
+  match @activity {
+    :waiting(wait) => wait.hindrance
+    :flying(flight) if flight.errand == :after_visit(:feeder_empty) => :seed_gone
+    else => none
+  }
+}
+
+pub spec fn Visitor.is_honest(self, garden: Garden, forecast: Forecast, stock: [Int]) -> Bool {
+  if @complaint() is some(why) { why.is_real(@bird, garden, forecast, stock) }
+}
+
 // The perch that the page draws this bird on.
 pub spec fn Visitor.perch(self) -> Perch? {
   if @activity is :feeding(bout) { bout.perch } else { none }
@@ -150,13 +165,17 @@ spec fn Visitor.is_on_time(self, tick: Int) -> Bool {
   }
 }
 
-// What no turn changes.
+// No turn changes the garden or the past, or adds a seed.
 spec fn World.follows(self, before: World) -> Bool {
-  @garden == before.garden and @forecast == before.forecast and every bird: Bird {
-    every tick in 0..before.station.now() {
-      @station.energy_taken(@garden, bird, tick) == before.station.energy_taken(@garden, bird, tick)
+  @garden == before.garden
+    and @forecast == before.forecast
+    and never_refilled(before.station.stock, @station.stock)
+    and every bird: Bird {
+      every tick in 0..before.station.now() {
+        @station.energy_taken(@garden, bird, tick)
+          == before.station.energy_taken(@garden, bird, tick)
+      }
     }
-  }
 }
 
 spec fn Visitor.is_following(self, decision: Decision) -> Bool {
@@ -170,10 +189,12 @@ spec fn Visitor.is_following(self, decision: Decision) -> Bool {
 fn Visitor.take_turn(edit self, edit world: World) {
   spec seen = (old world).outlook()
   proved require @belongs_in(world) and @is_on_time(seen.tick)
+  proved require @is_honest(world.garden, world.forecast, seen.stock)
   proved require @perch() == seen.perches.perch_of(@bird) or @ousted_by(seen.perches) is not none
   claim @bird == old @bird and @belongs_in(world) and world.follows(old world)
   claim identical(world.station.film, old world.station.film)
   claim @is_on_time(seen.tick + 1)
+  claim @is_honest(world.garden, world.forecast, seen.stock)
   claim world.fed(@bird) - (old world).fed(@bird) == @eaten - old @eaten
   claim every other: Bird { other == @bird or world.fed(other) == (old world).fed(other) }
   claim @perch() == world.station.perches.perch_of(@bird)
