@@ -10,6 +10,8 @@ import ../rules/spot { in_meters }
 
 // This is none for a bird that had its breakfast.
 pub fn advice(of: Morning, bird: Bird) -> Text? {
+  claim never panics
+
   match try main_obstacle(of, bird) {
     :nothing_suits => "Found nothing to eat. Try another seed, or another kind of feeder."
     :seed_gone => shortage_advice(of.garden, bird, of.station.stock)

@@ -41,6 +41,7 @@ spec fn have_eaten_what_they_took(
   every tick, flock in flocks {
     every visitor in flock {
       visitor.eaten == station.energy_taken(garden, visitor.bird, tick)
+        and 0 <= visitor.eaten <= 30 * (tick + 1)
     }
   }
 }
@@ -84,9 +85,11 @@ pub fn Morning.new(garden: Garden, day: Int) -> Morning {
 }
 
 pub fn Morning.visitor(self, bird: Bird, tick: Int) -> Visitor {
+  require 0 <= tick <= last_tick
   claim result.bird == bird and result.is_honest(@garden, @forecast, @station.stock)
   claim result.perch() == @station.film[tick].perches.perch_of(bird)
   claim result.eaten == @station.energy_taken(@garden, bird, tick)
+  claim 0 <= result.eaten <= 30 * (tick + 1)
 
   @flocks[tick][Int(bird)]
 }

@@ -25,6 +25,7 @@ pub spec fn Obstacle.is_real(self, of: Morning, bird: Bird) -> Bool {
 pub fn main_obstacle(of: Morning, bird: Bird) -> Obstacle? {
   claim (result is none) == (of.percent_fed(bird, last_tick) == 100)
   claim if result is some(found) { found.is_real(of, bird) }
+  claim never panics
 
   if of.percent_fed(bird, last_tick) == 100 { return none }
 
@@ -34,7 +35,8 @@ pub fn main_obstacle(of: Morning, bird: Bird) -> Obstacle? {
   // The rest that follows a flight is put down to whatever caused the flight.
   var cause: Obstacle? = none
   for tick in 0..last_tick + 1 {
-    invariant if cause is some(found) { found.is_real(of, bird) }
+    invariant every found, lost in ticks_lost { found == :slow_seed or lost <= tick }
+    invariant if cause is some(found) { found != :slow_seed and found.is_real(of, bird) }
     invariant ticks_lost.has(:slow_seed)
       and every found, _ in ticks_lost { found.is_real(of, bird) }
 

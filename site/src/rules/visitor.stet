@@ -156,9 +156,9 @@ spec fn Visitor.ousted_by(self, perches: Perches) -> Bird? {
   if perches.perch_of(@bird) is none { perches.sitter(try @perch()) } else { none }
 }
 
-// Nobody lands, or stays on a perch, after closing time.
+// Nobody has had more than a seed a tick, and nobody lands or stays on after closing time.
 spec fn Visitor.is_on_time(self, tick: Int) -> Bool {
-  match @activity {
+  0 <= @eaten <= 30 * tick and match @activity {
     :waiting(_) => true
     :flying(flight) => if flight.to is :perch(_) { tick <= flight.arrives < closing_tick }
     :feeding(_) => tick <= closing_tick
