@@ -40,15 +40,54 @@ fn checksum_of(played: Morning, met: [Meeting]) -> u32 {
 
 pub fn Entry.new(of: Morning) -> Entry {
   claim result.garden == of.garden and result.checksum is not none
+  claim result.tallies.size == Bird.all.size and every at, tally in result.tallies {
+    Int(tally.bird) == at
+      and tally.adds_up(of)
+      and tally.is_fed == (of.percent_fed(tally.bird, last_tick) == 100)
+  }
 
   met = meetings.during(of)
   tallies = Bird.all.map(bird => Tally(of, bird, met))
   Entry { garden: of.garden, tallies, checksum: checksum_of(of, met) }
 }
 
+// The visits at each kind of feeder, and the seeds of each kind, are just those of this bird.
+spec fn Tally.adds_up(self, of: Morning) -> Bool {
+  opaque
+  counts_feeders(@helpings, of, @bird, of.garden.feeders.size)
+}
+
+// The helpings have all of a bird's visits to this many of the feeders, and nothing else.
+spec fn counts_feeders(helpings: [Helping], of: Morning, bird: Bird, feeders: Int) -> Bool {
+  (every style: Style {
+    helpings.sum(it => if it.style == style { it.visits } else { 0 }) == of.station.visits.count(
+      it => it.bird == bird
+        and it.perch.feeder < feeders
+        and of.garden.feeders.get(it.perch.feeder)?.style == style
+    )
+  })
+    and every seed: Seed {
+      helpings.sum(it => if it.seed == seed { it.seeds } else { 0 })
+        == of.station.visits.sum(
+          it => if it.bird == bird
+              and it.perch.feeder < feeders
+              and of.garden.feeders.get(it.perch.feeder)?.seed == seed {
+            it.seeds
+          } else {
+            0
+          }
+        )
+    }
+}
+
 fn Tally.new(of: Morning, bird: Bird, met: [Meeting]) -> Tally {
+  claim result.bird == bird and result.adds_up(of)
+  claim result.is_fed == (of.percent_fed(bird, last_tick) == 100)
+
   var helpings = List<Helping>()
   for index, feeder in of.garden.feeders {
+    invariant counts_feeders(helpings, of, bird, index)
+
     visits = of.station.visits.filter(visit => visit.bird == bird and visit.perch.feeder == index)
     if visits.is_empty() { continue }
     helpings.push(Helping {
@@ -134,7 +173,13 @@ pub fn Journal.profile(self, bird: Bird) -> Profile {
 }
 
 // The choice with the highest score, if any has scored at all.
-fn foremost<T: Copy>(choices: [T], score: fn(T) -> Int) -> T? {
+fn foremost<T: Copy>(choices: [T], score: pure fn(T) -> Int) -> T? {
+  claim match result {
+    some(chosen) =>
+      choices.has(chosen) and score(chosen) > 0 and choices.all(it => score(it) <= score(chosen))
+    none => choices.all(it => score(it) <= 0)
+  }
+
   best = try choices.max_by(choice => score(choice))
   if score(best) > 0 { best } else { none }
 }

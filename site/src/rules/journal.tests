@@ -108,3 +108,36 @@ test "every seed, in every weather, gives the morning that it always has" {
     4279891688, 249906455, 1680818731, 3524728783, 1054006801,
   ]
 }
+
+test "a profile is what the visits of its mornings add up to" (first: Garden, second: Garden) {
+  watched = [Morning(first, 1), Morning(second, 2)]
+  kept = Journal { entries: watched.map(played => Entry(played)) }
+  met = watched.flat_map(played => meetings.during(played))
+  for bird in Bird.all {
+    var by_seed = [0; 6], by_style = [0; 3], by_rival = [0; 12]
+    for played in watched {
+      for visit in played.station.visits.filter(it => it.bird == bird) {
+        visited = played.garden.feeders[visit.perch.feeder]
+        by_seed[Int(visited.seed)] += visit.seeds * visited.seed.energy
+        by_style[Int(visited.style)] += 1
+      }
+    }
+
+    for meeting in met.filter(it => it.bird == bird) {
+      if meeting.kind is :yielded | :scared | :turned_back { by_rival[Int(meeting.other)] += 1 }
+    }
+
+    expect kept.profile(bird) == Profile {
+      visits: by_style.sum(),
+      breakfasts: watched.count(played => played.percent_fed(bird, last_tick) == 100),
+      favorite_seed: highest(by_seed).map(at => Seed.all[at]),
+      favorite_style: highest(by_style).map(at => Style.all[at]),
+      nemesis: highest(by_rival).map(at => Bird.all[at]),
+    }
+  }
+}
+
+// The first of the highest scores, unless they're all 0.
+fn highest(scores: [Int]) -> Int? {
+  scores.find_where(score => score > 0 and scores.all(other => other <= score))
+}
