@@ -3,7 +3,7 @@ import crc
 import json { Json }
 import ./birds { Bird }
 import ./clock { last_tick }
-import ./feeders { Style }
+import ./feeders { Feeder, Style }
 import ./garden { Garden }
 import ./meetings { Meeting }
 import ./morning { Morning }
@@ -59,25 +59,28 @@ spec fn Tally.adds_up(self, of: Morning) -> Bool {
 
 // The helpings have all of a bird's visits to this many of the feeders, and nothing else.
 spec fn counts_feeders(helpings: [Helping], of: Morning, bird: Bird, feeders: Int) -> Bool {
-  (every style: Style {
-    helpings.sum(it => if it.style == style { it.visits } else { 0 }) == of.station.visits.count(
-      it => it.bird == bird
-        and it.perch.feeder < feeders
-        and of.garden.feeders.get(it.perch.feeder)?.style == style
-    )
-  })
-    and every seed: Seed {
-      helpings.sum(it => if it.seed == seed { it.seeds } else { 0 })
-        == of.station.visits.sum(
-          it => if it.bird == bird
-              and it.perch.feeder < feeders
-              and of.garden.feeders.get(it.perch.feeder)?.seed == seed {
-            it.seeds
-          } else {
-            0
-          }
-        )
-    }
+  (visits, hung) = (of.station.visits, of.garden.feeders)
+  has_the_visits = every style: Style {
+    helpings.sum(it => if it.style == style { it.visits } else { 0 })
+      == visits.count(it => counted_feeder(it, bird, hung, feeders)?.style == style)
+  }
+
+  has_the_visits and every seed: Seed {
+    helpings.sum(it => if it.seed == seed { it.seeds } else { 0 })
+      == visits.sum(it => if counted_feeder(it, bird, hung, feeders)?.seed == seed {
+        it.seeds
+      } else {
+        0
+      })
+  }
+}
+
+spec fn counted_feeder(visit: Visit, bird: Bird, hung: [Feeder], feeders: Int) -> Feeder? {
+  if visit.bird == bird and visit.perch.feeder < feeders {
+    hung.get(visit.perch.feeder)
+  } else {
+    none
+  }
 }
 
 fn Tally.new(of: Morning, bird: Bird, met: [Meeting]) -> Tally {

@@ -7,6 +7,8 @@ import ./perches { Perch, Perches }
 import ./seeds
 import ./weather { Forecast, Weather }
 
+part proofs/outlook
+
 // A bully frightens birds at feeders that are nearer than this, in decimeters.
 pub const bully_reach = 40
 
@@ -63,20 +65,6 @@ pub spec fn Hindrance.is_real(
 
 pub spec fn never_refilled(before: [Int], after: [Int]) -> Bool {
   after.size == before.size and every feeder, left in after { left <= before[feeder] }
-}
-
-pub proof fn stays_real(
-  why: Hindrance,
-  bird: Bird,
-  garden: Garden,
-  forecast: Forecast,
-  before: [Int],
-  after: [Int],
-) {
-  about why.is_real(bird, garden, forecast, before), why.is_real(bird, garden, forecast, after)
-  claim if why.is_real(bird, garden, forecast, before) and never_refilled(before, after) {
-    why.is_real(bird, garden, forecast, after)
-  }
 }
 
 pub type Decision = go(feeder: Size) | stay(Hindrance)
@@ -243,26 +231,6 @@ pub fn Outlook.decide(self, bird: Bird, eaten: Int) -> Decision {
 
   proof shyness_is_real(self, bird, mood, suitable)
   :stay(@hindrance(bird, mood, suitable))
-}
-
-proof fn shyness_is_real(outlook: Outlook, bird: Bird, mood: Mood, suitable: [Prospect]) {
-  require mood.timidity == bird.timidity and (mood.hunger >= peckish or bird.is_bully())
-  require every index in 0..outlook.garden.feeders.size {
-    outlook.garden.feeders[index].handling_for(bird) is none
-      or (outlook.prospect(bird, index) is some(seen) and suitable.has(seen))
-  }
-
-  claim if outlook.forecast.hawk_at is none
-      and suitable.all(seen => not mood.dares(Prospect { ..seen, menace: 0 })) {
-    is_daunting(outlook.garden, bird)
-  }
-
-  least = Mood { ..mood, hunger: if bird.is_bully() { 0 } else { peckish } }
-  prove every seen in suitable {
-    least.appeal(Prospect { ..seen, menace: 0 }) <= mood.appeal(Prospect { ..seen, menace: 0 })
-  } by {
-    choice.hunger_makes_bolder(least, mood.hunger, Prospect { ..seen, menace: 0 })
-  }
 }
 
 fn Outlook.is_open_to(self, bird: Bird, feeder: Size) -> Bool {

@@ -117,9 +117,7 @@ pub fn Station.end_tick(edit self) {
 
 // Lands a bird on a perch, if that's free or its sitter is of a lower rank.
 pub fn Station.land(edit self, bird: Bird, perch: Perch) -> Bool {
-  spec sitter = (old @perches).sitter(perch)
-  spec is_open = if sitter is some(other) { bird.outranks(other) } else { true }
-  claim result == (is_open and (old @perches).perch_of(bird) is none)
+  claim result == ((old @perches).is_open_to(bird, perch) and (old @perches).perch_of(bird) is none)
   claim if result { @perches.perch_of(bird) == perch } else { identical(self, old self) }
 
   // Nobody is ever moved by a bird of a lower rank.

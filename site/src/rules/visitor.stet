@@ -46,7 +46,7 @@ pub fn World.new(garden: Garden, day: Int) -> World {
   World { garden, forecast: weather.forecast(day), station, rng: random.new(day) }
 }
 
-// The flock has each bird once, in pecking order.
+// What holds between ticks. The flock has each bird once, in pecking order.
 pub spec fn World.hosts(self, flock: [Visitor]) -> Bool {
   flock.size == Bird.all.size and every at, visitor in flock {
     Int(visitor.bird) == at
@@ -124,7 +124,7 @@ pub fn World.roost(edit self) -> List<Visitor> {
 // The energy in all the seeds that a bird has taken so far.
 spec fn World.fed(self, bird: Bird) -> Int { @station.energy_taken(@garden, bird, @station.now()) }
 
-// What a bird is doing makes sense in this world.
+// The perch that a bird is on, or is making for, is one that it can use.
 spec fn Visitor.belongs_in(self, world: World) -> Bool {
   match @activity {
     :waiting(_) => true
@@ -142,6 +142,7 @@ pub spec fn Visitor.complaint(self) -> Hindrance? {
   }
 }
 
+// A bird's complaint is true of the garden.
 pub spec fn Visitor.is_honest(self, garden: Garden, forecast: Forecast, stock: [Int]) -> Bool {
   if @complaint() is some(why) { why.is_real(@bird, garden, forecast, stock) }
 }
@@ -193,10 +194,13 @@ fn Visitor.take_turn(edit self, edit world: World) {
   proved require @perch() == seen.perches.perch_of(@bird) or @ousted_by(seen.perches) is not none
   claim @bird == old @bird and @belongs_in(world) and world.follows(old world)
   claim identical(world.station.film, old world.station.film)
-  claim @is_on_time(seen.tick + 1)
-  claim @is_honest(world.garden, world.forecast, seen.stock)
+  claim @is_on_time(seen.tick + 1) and @is_honest(world.garden, world.forecast, seen.stock)
+
+  // A bird gains just the seeds that it takes, and no other bird gains any.
   claim world.fed(@bird) - (old world).fed(@bird) == @eaten - old @eaten
   claim every other: Bird { other == @bird or world.fed(other) == (old world).fed(other) }
+
+  // It ends up where the station has it, and has moved nobody but the bird whose perch it took.
   claim @perch() == world.station.perches.perch_of(@bird)
   claim world.station.perches.only_yielded_to(@bird, seen.perches)
 
