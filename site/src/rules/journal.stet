@@ -3,7 +3,7 @@ import crc
 import json { Json }
 import ./birds { Bird }
 import ./clock { last_tick }
-import ./feeders { Feeder, Style }
+import ./feeders { Style }
 import ./garden { Garden }
 import ./meetings { Meeting }
 import ./morning { Morning }
@@ -51,36 +51,26 @@ pub fn Entry.new(of: Morning) -> Entry {
   Entry { garden: of.garden, tallies, checksum: checksum_of(of, met) }
 }
 
-// The visits at each kind of feeder, and the seeds of each kind, are just those of this bird.
+// There's a helping for each feeder that the bird visited, with just its visits and seeds there.
 spec fn Tally.adds_up(self, of: Morning) -> Bool {
   opaque
-  counts_feeders(@helpings, of, @bird, of.garden.feeders.size)
+  visited = visited_before(of.garden.feeders.size, of.station.visits, @bird)
+  @helpings.size == visited.size
+    and every at, helping in @helpings { helping.counts(of, @bird, visited[at]) }
 }
 
-// The helpings have all of a bird's visits to this many of the feeders, and nothing else.
-spec fn counts_feeders(helpings: [Helping], of: Morning, bird: Bird, feeders: Int) -> Bool {
-  (visits, hung) = (of.station.visits, of.garden.feeders)
-  has_the_visits = every style: Style {
-    helpings.sum(it => if it.style == style { it.visits } else { 0 })
-      == visits.count(it => counted_feeder(it, bird, hung, feeders)?.style == style)
-  }
-
-  has_the_visits and every seed: Seed {
-    helpings.sum(it => if it.seed == seed { it.seeds } else { 0 })
-      == visits.sum(it => if counted_feeder(it, bird, hung, feeders)?.seed == seed {
-        it.seeds
-      } else {
-        0
-      })
-  }
+spec fn visited_before(end: Int, visits: [Visit], bird: Bird) -> [Int] {
+  range_list(0, end).filter(index => visits.any(it => it.bird == bird and it.perch.feeder == index))
 }
 
-spec fn counted_feeder(visit: Visit, bird: Bird, hung: [Feeder], feeders: Int) -> Feeder? {
-  if visit.bird == bird and visit.perch.feeder < feeders {
-    hung.get(visit.perch.feeder)
-  } else {
-    none
-  }
+spec fn Helping.counts(self, of: Morning, bird: Bird, index: Int) -> Bool {
+  opaque
+  feeder = of.garden.feeders.get(index) else return false
+  there = of.station.visits.filter(it => it.bird == bird and it.perch.feeder == index)
+  @style == feeder.style
+    and @seed == feeder.seed
+    and @visits == there.size
+    and @seeds == there.sum(it => it.seeds)
 }
 
 fn Tally.new(of: Morning, bird: Bird, met: [Meeting]) -> Tally {
@@ -89,16 +79,24 @@ fn Tally.new(of: Morning, bird: Bird, met: [Meeting]) -> Tally {
 
   var helpings = List<Helping>()
   for index, feeder in of.garden.feeders {
-    invariant counts_feeders(helpings, of, bird, index)
+    spec visited = visited_before(index, of.station.visits, bird)
+
+    invariant helpings.size == visited.size
+    invariant every at, helping in helpings { helping.counts(of, bird, visited[at]) }
 
     visits = of.station.visits.filter(visit => visit.bird == bird and visit.perch.feeder == index)
+    prove visited_before(index + 1, of.station.visits, bird)
+      == if visits.is_empty() { visited } else { visited + [index] }
     if visits.is_empty() { continue }
-    helpings.push(Helping {
+    helping = Helping {
       style: feeder.style,
       seed: feeder.seed,
       visits: u16(visits.size),
       seeds: u16(visits.sum(visit => visit.seeds)),
-    })
+    }
+
+    prove helping.counts(of, bird, index)
+    helpings.push(helping)
   }
 
   gave_way_to = met.filter(it => it.bird == bird and it.kind != :just_missed).map(it => it.other)
