@@ -31,7 +31,5 @@ proof fn shyness_is_real(outlook: Outlook, bird: Bird, mood: Mood, suitable: [Pr
   least = Mood { ..mood, hunger: if bird.is_bully() { 0 } else { peckish } }
   prove every seen in suitable {
     least.appeal(Prospect { ..seen, menace: 0 }) <= mood.appeal(Prospect { ..seen, menace: 0 })
-  } by {
-    choice.hunger_makes_bolder(least, mood.hunger, Prospect { ..seen, menace: 0 })
   }
 }
