@@ -1,10 +1,58 @@
 import test_tabs { BrowserTab, css, open_tab, wait }
-import ../helpers { paused_at, skip_morning }
+import ../helpers { open_with, paused_at, skip_morning }
+import ../rules/garden { Garden }
+import ../rules/meetings
+import ../rules/samples { feeder }
 
 with test_tabs
 
 fn rows(tab: BrowserTab, columns: Int) -> List<Text> {
   tab.texts(css("tbody td")).chunks(columns + 1).list().map(cells => cells[..columns].join(" | "))
+}
+
+fn rows_of_all_pages(tab: BrowserTab, columns: Int) -> List<Text> {
+  var all = rows(tab, columns)
+  while tab.is_visible("Next page") and tab.is_enabled("Next page") {
+    tab.click("Next page")
+    all += rows(tab, columns)
+  }
+
+  all.sorted()
+}
+
+test "the tables have a row for each visit and near meeting, and no other" {
+  layout = Garden { feeders: [feeder(50, 20, :tray, :hearts), feeder(100, 20, :tube, :nyjer)] }
+  places = ["Tray A, hulled hearts", "Tube B, nyjer"]
+  played = Morning(layout, 5)
+  visits = played.station.visits
+
+  // There's more than a page of them, and some are long.
+  expect visits.size > 25 and visits.any(it => it.seeds > 20)
+
+  visit_rows = visits.map(it => {
+    "{time_of_day(it.from)} | {it.bird.label} | {places[it.perch.feeder]} | "
+      + "{length_of_time(it.to - it.from)} | {it.seeds} | {ending_text(it.ending)}"
+  })
+
+  meeting_rows = meetings.during(played).map(it => {
+    "{time_of_day(it.tick)} | {it.bird.label} | {places[it.feeder]} | {it.story()}"
+  })
+
+  tab = open_with(layout)
+  for _ in 0..5 { skip_morning(tab) }
+  tab.click("Visits")
+  expect rows_of_all_pages(tab, 6) == visit_rows.sorted()
+  tab.click("Near meetings")
+  expect rows_of_all_pages(tab, 4) == meeting_rows.sorted()
+}
+
+test "each way that a visit can end has its own words" {
+  expect ending_text(:had_enough) == "Left in peace"
+  expect ending_text(:feeder_empty) == "The seed ran out"
+  expect ending_text(:scared_by(:admiral)) == "Fled from Admiral"
+  expect ending_text(:yielded_to(:quiff)) == "Gave way to Quiff"
+  expect ending_text(:hawk) == "Fled from the hawk"
+  expect ending_text(:morning_over) == "Stayed to the end"
 }
 
 test "a visit is written in when it ends, and not before" {
@@ -32,6 +80,12 @@ test "the chart has a bar for each visit, at its time" {
   // Domino sat from tick 9 to tick 27, out of 720.
   style = tab.attribute(css(".track.domino .bar.at-0.cut-short"), "style") else ""
   expect style.contains("left: 1.25%") and style.contains("width: 2.5%")
+}
+
+test "a near meeting isn't written in before it happens" {
+  tab = paused_at(26)
+  tab.click("Near meetings")
+  expect tab.is_visible("0 near meetings on morning 1") and tab.count(css(".news li")) == 0
 }
 
 test "near meetings stay in the book when the morning is wound back, but leave the news" {
