@@ -19,16 +19,43 @@ The page is HTML and SVG, written in Stet, whose pages are experimental. It has 
 
 A morning is worked out in ticks of five seconds, and leaves a *film* of who sat where at each tick.
 
-| Rule | Proved | Only tested |
-|-|-|-|
-| Each perch holds one bird. | No two birds share a perch at any tick, and no two recorded visits overlap on one. | Birds only use perches that their feeder has, and are drawn on them. |
-| Every seed taken is deducted from its feeder. | What's missing from a feeder is exactly what its visits took, and it never goes below empty. A bird that has settled gets a seed when it asks, if there is one. | A bird's breakfast is made of just those seeds. |
-| A bird chooses by its own hunger, handling time and exposure. | A bird only sets out where food outweighs fear, and by at least as much as at any feeder that has seed and a perch for it. More hunger, a quicker seed or nearer cover never makes a feeder less appealing. A starving bird accepts any seed that it can open within 4 m of cover, if no bully or hawk is about. | Working out the hunger, handling time, exposure and bully's menace that go into the choice. Birds eat no faster than their beaks allow. |
-| Rank decides who yields a perch. | A bird can land on a taken perch just when it outranks the sitter. | Which perch it tries, and who flees from a bully nearby. |
-| The book lists only visits that happened. | For every recorded visit, the film shows that bird on that perch for all of that time. The list for a moment has just the visits that are over. No morning is written twice. | No time on a perch is left out. The near meetings, favorites and totals. |
-| Advice about cover, or seed that ran out, can be followed. | Which feeder is a bird's best, and which of its feeders are empty. Brush or a move is suggested just when the feeder is over 2.0 m from cover, and otherwise just the seeds that are more food. A pile or a feeder is only added if one is left. A hopper or a seed that's suggested is one that the bird can use, and isn't what that feeder has already. | What cost a bird the most, and so which advice it gets. Working out Food. The words, and that they're about the right feeder and morning. The hawk is only blamed on a morning that had one. All other advice. |
+**Each perch holds one bird.**
+- *Proved:* No two birds share a perch at any tick, and no two recorded visits overlap on one. A bird only sits on a perch that exists, at a feeder that it can eat from. The birds that the page is given to draw are on just the perches that the film has them on.
+- *Only tested:* Where they're drawn.
 
-All that the page draws, and its controls, are only tested. So is the fact that one garden can feed all twelve on each day of the first week.
+**Every seed taken is deducted from its feeder.**
+- *Proved:* Feeders are full at dawn. What's missing from one is exactly what its visits took, and it never goes below empty. A bird that has settled gets a seed when it asks, if there is one. At every tick, a bird's breakfast is just the seeds that it has taken, and it counts as fed just when they meet its appetite in that weather.
+- *Only tested:* The counts of seeds left that the page shows. Birds eat no faster than their beaks allow.
+
+**A bird chooses by its own hunger, handling time and exposure.**
+- *Proved:* Its hunger comes from the time and from what it has eaten itself, its handling time from its beak and that feeder's seed, and its exposure from the nearest cover. The worst bully nearby adds to its fear. Until 7:57:30, a bird that has rested sets out just when no hawk is overhead, it's peckish or a bully, and food outweighs fear at a feeder that has seed and a perch for it. It makes for the best such feeder. More hunger, a quicker seed or nearer cover never makes a feeder less appealing. A starving bird accepts any seed that it can open within 4 m of cover, if no bully or hawk is about.
+- *Only tested:* How long a bird rests, flies and stays, and why it leaves or turns back.
+
+**Rank decides who yields a perch.**
+- *Proved:* A bird can land on a taken perch just when it outranks the sitter, and it never moves any other bird. If a taken perch is picked for it, that's the lowest rank's at that feeder, and either none is free or the bird is a bully.
+- *Only tested:* It lands on the perch that was picked. A bully prefers a taken perch. Who flees from a bully nearby.
+
+**The book lists only visits that happened.**
+- *Proved:* For every recorded visit, the film shows that bird on that perch for all of that time. No time on a perch is left out, and every visit is over by 8:00. The list for a moment has just the visits that are over. The totals that are saved are each bird's own visits and seeds at each feeder, and whether it was fed. No morning is written twice. A morning that this release wrote always replays just as it was first played.
+- *Checked on every replay:* The morning gives the totals and the checksum that were saved. If not, it isn't shown. See [Old mornings](#old-mornings).
+- *Only tested:* How a visit ended, the near meetings and the ribbons. Adding up the mornings for a bird's favorites, though picking the highest is proved. Saving and loading, and that the page's rows are those of the right morning.
+
+**Advice is about something real, and can be followed.**
+- *Proved:* Giving advice never panics, for any bird on any morning. An obstacle is found just for the birds that went hungry. If it's that nothing suited, the bird could eat from no feeder. If it's the open ground, the bird could eat from one, and if it's that the seed ran out, one of those ended empty. Only a bully is blamed for bullying, and the hawk only on a morning that had one.
+- *Proved, of advice about cover or seed that ran out:* Which feeder is a bird's best, and which of its feeders are empty. Brush or a move is suggested just when the feeder is over 2.0 m from cover, and otherwise just the seeds that are more food. A pile or a feeder is only added if one is left. A hopper or a seed that's suggested is one that the bird can use, and isn't what that feeder has already.
+- *Only tested:* Which obstacle cost a bird the most, and so which advice it gets. That it really was crowded out, slowed by its seed, or kept away by that bully. The words, and that they're about the right feeder and morning.
+
+### Where the proofs stop
+
+- They cover every garden and day, but only calls that return. That working out a morning, or its totals, never panics is only tested, on generated gardens.
+- They take as given the tables of birds, seeds, feeders and weather, and the formulas for Food and fear. Tests pin the checksums of 22 mornings, so a new number that changes one of those is noticed.
+- They don't reach the page. All that it draws, and its controls, are only tested. So is the fact that one garden can feed all twelve on each day of the first week.
+
+## Old mornings
+
+The book saves each morning's garden, its totals, and a checksum of its visits, near meetings and seeds left. It plays the morning again to list its visits. If that comes out differently, as it may after a release that changes how birds behave, the page says that the book only has that morning's totals. They still count for favorites and ribbons, but the morning can't be watched, and gives no advice.
+
+A morning that was saved before there were checksums is checked by its totals alone, so a change that only moved the times of its visits would get past.
 
 ## Advice
 
@@ -55,9 +82,7 @@ At 8:00, each hungry bird gets advice about whatever cost it the most of its mor
 
 ## The code
 
-In site/src, rules/ has the simulation and its claims, with no vars or views. art/ has the pictures, and arrange/, watch/ and book/ have the three things that one does.
-
-The book saves each morning's garden and totals, and plays the morning again to list its visits. So a release that changes how birds behave should start a new book, or old mornings would replay differently.
+In site/src, rules/ has the simulation and its claims, with no vars or views. The rest of the claims about advice are in book/hints.stet. art/ has the pictures, and arrange/, watch/ and book/ have the three things that one does.
 
 It uses Stet's look, icons, tabs, toasts, data_table and undo. It leaves out:
 - sortable, which orders a list, where these pieces stand anywhere on a lawn
