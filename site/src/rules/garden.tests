@@ -36,3 +36,16 @@ test "however a garden is changed, its pieces stay apart" (changes: List<Change>
     for i, at in spots { expect spots[..i].all(other => at.distance(other) >= 16) }
   }
 }
+
+test "a new piece has room, even when the others are in a row across the middle" {
+  row = [20, 42, 62, 82, 102].map(x => Spot.nearest_to(x, 21))
+  hung = each(3, 4)
+  var garden = Garden {
+    feeders: row[..hung].map(at => Feeder { spot: at, style: :tray, seed: :millet }),
+    brush_piles: row[hung..],
+  }
+
+  added = (garden.add_feeder(:tube, :nyjer) else garden.add_brush_pile()) else panic("one is left")
+  at = garden.spot_of(added) else panic("it was just added")
+  expect row.filter(other => at.distance(other) < 16) == []
+}
