@@ -72,6 +72,14 @@ pub fn Garden.exposure(self, at: Spot) -> Int {
   at.distance(@nearest_cover(at))
 }
 
+// The piece stands at least 1.6 m from the spruce, and from every other piece.
+spec fn Garden.is_clear(self, piece: Piece) -> Bool {
+  at = @spot_of(piece) else return false
+  at.distance(spruce) >= 16
+    and (every i, other in @feeders { piece == :feeder(i) or at.distance(other.spot) >= 16 })
+    and every i, other in @brush_piles { piece == :brush_pile(i) or at.distance(other) >= 16 }
+}
+
 // Whether something could stand at a spot. A piece that's being moved isn't in its own way.
 pub fn Garden.has_room(self, at: Spot, moving: Piece? = none) -> Bool {
   others = @pieces().filter(piece => moving != piece).filter_map(piece => @spot_of(piece))
@@ -95,12 +103,16 @@ fn Garden.roomiest_spot(self) -> Spot {
 
 // Returns none if the garden has all the feeders that it can.
 pub fn Garden.add_feeder(edit self, style: Style, seed: Seed) -> Piece? {
+  claim if result is some(added) { @is_clear(added) } else { old @feeders.size == 4 }
+
   if @feeders.size >= max_feeders { return none }
   @feeders.push(Feeder { spot: @roomiest_spot(), style, seed })
   :feeder(@feeders.size - 1)
 }
 
 pub fn Garden.add_brush_pile(edit self) -> Piece? {
+  claim if result is some(added) { @is_clear(added) } else { old @brush_piles.size == 2 }
+
   if @brush_piles.size >= max_brush_piles { return none }
   @brush_piles.push(@roomiest_spot())
   :brush_pile(@brush_piles.size - 1)
@@ -108,6 +120,8 @@ pub fn Garden.add_brush_pile(edit self) -> Piece? {
 
 // Leaves the piece where it is if there's no room for it at the new spot.
 pub fn Garden.move(edit self, piece: Piece, to: Spot) {
+  claim self == old self or @is_clear(piece)
+
   if @spot_of(piece) is none or not @has_room(to, moving: piece) { return }
   match piece {
     :feeder(index) => @feeders[index].spot = to
