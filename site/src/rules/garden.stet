@@ -6,6 +6,8 @@ import ./perches { Perch }
 import ./seeds { Seed }
 import ./spot { Spot, spruce }
 
+part proofs/garden
+
 pub const max_feeders = 4
 pub const max_brush_piles = 2
 
@@ -82,11 +84,17 @@ spec fn Garden.is_clear(self, piece: Piece) -> Bool {
 
 // Whether something could stand at a spot. A piece that's being moved isn't in its own way.
 pub fn Garden.has_room(self, at: Spot, moving: Piece? = none) -> Bool {
+  // A spot is only refused if something is near it.
+  claim result
+    or at.distance(spruce) < 16
+    or @feeders.any(other => at.distance(other.spot) < 16)
+    or @brush_piles.any(other => at.distance(other) < 16)
+
   others = @pieces().filter(piece => moving != piece).filter_map(piece => @spot_of(piece))
   at.distance(spruce) >= clearance and others.all(other => at.distance(other) >= clearance)
 }
 
-// New pieces go where there's the most room, away from the lawn's edges.
+// Where there's the most room, away from the lawn's edges.
 fn Garden.roomiest_spot(self) -> Spot {
   taken = @pieces().filter_map(piece => @spot_of(piece)) + [spruce]
   var best = spruce, most_room = 0
@@ -101,12 +109,30 @@ fn Garden.roomiest_spot(self) -> Spot {
   best
 }
 
+// These are so far apart that no piece is in the way of two, so five pieces leave one free.
+const edge_spots = [
+  Spot { x: 12, y: 40 }, Spot { x: 52, y: 40 }, Spot { x: 92, y: 40 },
+  Spot { x: 28, y: 4 }, Spot { x: 68, y: 4 }, Spot { x: 108, y: 4 },
+]
+
+// A new piece goes in the middle of the lawn, or at its edge if the middle is full.
+fn Garden.free_spot(self) -> Spot {
+  proved require @feeders.size + @brush_piles.size < edge_spots.size
+  claim @has_room(result)
+  claim never panics
+
+  middle = @roomiest_spot()
+  if @has_room(middle) { return middle }
+  proof an_edge_is_free(self)
+  edge_spots.first_where(at => @has_room(at)) else panic("the lawn has no room left")
+}
+
 // Returns none if the garden has all the feeders that it can.
 pub fn Garden.add_feeder(edit self, style: Style, seed: Seed) -> Piece? {
   claim if result is some(added) { @is_clear(added) } else { old @feeders.size == 4 }
 
   if @feeders.size >= max_feeders { return none }
-  @feeders.push(Feeder { spot: @roomiest_spot(), style, seed })
+  @feeders.push(Feeder { spot: @free_spot(), style, seed })
   :feeder(@feeders.size - 1)
 }
 
@@ -114,7 +140,7 @@ pub fn Garden.add_brush_pile(edit self) -> Piece? {
   claim if result is some(added) { @is_clear(added) } else { old @brush_piles.size == 2 }
 
   if @brush_piles.size >= max_brush_piles { return none }
-  @brush_piles.push(@roomiest_spot())
+  @brush_piles.push(@free_spot())
   :brush_pile(@brush_piles.size - 1)
 }
 
