@@ -1,5 +1,5 @@
 import json
-import test_tabs { BrowserTab, open_tab }
+import test_tabs { BrowserTab, css, open_tab }
 import ./rules/garden { Garden }
 
 pub fn paused_at(tick: Int) -> BrowserTab {
@@ -20,4 +20,9 @@ pub fn open_with(layout: Garden) -> BrowserTab {
   tab = open_tab("/")
   tab.store(:local, "garden", json.encode(layout))
   tab
+}
+
+pub fn notes_show_their_end(tab: BrowserTab) -> Bool {
+  (notes, last) = (tab.bounding_box(css("aside")), tab.bounding_box(css("aside > :last-child")))
+  last.y + last.height <= notes.y + notes.height
 }

@@ -1,8 +1,8 @@
-import test_tabs { BrowserTab, css }
-import ../helpers { open_with, paused_at }
+import test_tabs { BrowserTab, becomes_true, css }
+import ../helpers { notes_show_their_end, open_with, paused_at }
 import ../rules/feeders { Feeder, Style }
 import ../rules/garden { Garden }
-import ../rules/samples { feeder, kind_garden }
+import ../rules/samples { awkward_garden, feeder, kind_garden }
 import ../rules/seeds { Seed }
 import ../rules/spot { Spot }
 
@@ -240,14 +240,7 @@ test "the feeders said to have run out are the bird's empty ones" (layout: Garde
 }
 
 test "a long verdict fits a phone, and each bird's advice is the same while arranging" {
-  tab = at_eight(Garden {
-    feeders: [
-      feeder(108, 30, :tube, :millet), feeder(52, 30, :tube, :safflower),
-      feeder(67, 15, :hopper, :hearts), feeder(20, 30, :tube, :millet),
-    ],
-    brush_piles: [Spot { x: 22, y: 3 }],
-  })
-
+  tab = at_eight(awkward_garden())
   tab.resize(360, 740)
   lines = tab.texts(css(".hungry p"))
   expect lines.size == 7
@@ -260,4 +253,13 @@ test "a long verdict fits a phone, and each bird's advice is the same while arra
       expect tab.texts(css("aside .advice")) == ["Hungry on morning 1. {words}"]
     }
   }
+}
+
+test "the end of a long verdict can be reached by the keyboard" {
+  tab = at_eight(awkward_garden())
+  tab.resize(1280, 720)
+  expect not notes_show_their_end(tab)
+  tab.press("tab")
+  tab.press("end")
+  expect becomes_true(5s, () => notes_show_their_end(tab))
 }

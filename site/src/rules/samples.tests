@@ -20,5 +20,16 @@ pub fn kind_garden() -> Garden {
   }
 }
 
+// On the first morning, this gets seven lines of advice.
+pub fn awkward_garden() -> Garden {
+  Garden {
+    feeders: [
+      feeder(108, 30, :tube, :millet), feeder(52, 30, :tube, :safflower),
+      feeder(67, 15, :hopper, :hearts), feeder(20, 30, :tube, :millet),
+    ],
+    brush_piles: [Spot { x: 22, y: 3 }],
+  }
+}
+
 // A book as the first release saved it, after one morning in the first garden.
 pub const old_book: Str = embed "old_book.json"
