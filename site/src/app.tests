@@ -1,5 +1,6 @@
-import test_tabs { css, open_tab }
-import ./helpers { skip_morning }
+import test_tabs { becomes_true, css, open_tab }
+import ./helpers { notes_show_their_end, open_with, skip_morning }
+import ./rules/samples { kind_garden }
 
 with test_tabs
 
@@ -31,6 +32,33 @@ test "the page fits a phone" {
     tab.click(control)
     expect not tab.overflows_horizontally(css("html"))
   }
+}
+
+test "whatever the notes hold, the keyboard can scroll to their end on a small laptop" {
+  set_time_limit(120s)
+  tab = open_with(kind_garden())
+  tab.resize(1000, 500)
+  match each("welcome", "editor", "mind", "verdict") {
+    "editor" => {
+      tab.press_in("Tray A", "enter")
+      tab.click("Hulled hearts")
+    }
+    "mind" => {
+      tab.click("Watch the morning")
+      tab.click("Pause")
+      tab.type("Time", "400")
+    }
+    "verdict" => {
+      tab.click("Watch the morning")
+      tab.click("Skip to 8:00")
+    }
+    else => {}
+  }
+
+  expect not notes_show_their_end(tab)
+  tab.press_in("Admiral", "shift+tab")
+  tab.press("end")
+  expect becomes_true(5s, () => notes_show_their_end(tab))
 }
 
 test "a bird in the spruce can be chosen before the morning starts" {
