@@ -69,7 +69,7 @@ view GardenWindow() {
 }
 
 view Notes() {
-  <aside class="paper" aria-label="Notes" tabindex="-1">
+  <aside class="paper" aria-label="Notes" tabindex="0">
     if plan.selected is some(piece) {
       <Editor piece={piece}/>
     } else if viewing.is_watching and viewing.latest is some(latest) {
