@@ -1,4 +1,5 @@
 import test_tabs { BrowserTab, css, open_tab }
+import ../helpers { open_with }
 
 with test_tabs
 
@@ -61,6 +62,12 @@ test "the arrow keys move a feeder, until another is in its way" {
 
   // It stops at (66, 32), which is 1.6 m from the hopper.
   expect tapes(tab) == ["5.2 m", "6.7 m"]
+}
+
+test "the arrow keys bring a feeder as near to brush as a drag can" {
+  tab = open_with(Garden { ..Garden.first(), brush_piles: [Spot { x: 21, y: 30 }] })
+  for _ in 0..20 { tab.press_in("Hopper A", "left") }
+  expect tapes(tab)[0] == "1.6 m"
 }
 
 test "the editor lists who can eat from a feeder as it's changed" {
