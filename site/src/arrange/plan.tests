@@ -1,3 +1,4 @@
+import json
 import test_tabs { BrowserTab, css, open_tab }
 import ../helpers { open_with }
 
@@ -68,6 +69,32 @@ test "the arrow keys bring a feeder as near to brush as a drag can" {
   tab = open_with(Garden { ..Garden.first(), brush_piles: [Spot { x: 21, y: 30 }] })
   for _ in 0..20 { tab.press_in("Hopper A", "left") }
   expect tapes(tab)[0] == "1.6 m"
+}
+
+fn saved_pile(tab: BrowserTab) -> Spot {
+  json.decode<Garden>(tab.stored(:local, "garden") else panic("it's saved")).brush_piles[0]
+}
+
+test "the arrow keys can take a piece to any spot on the lawn" (to: Spot) {
+  set_time_limit(120s)
+  if not Garden {}.has_room(to) { return }
+  tab = open_with(Garden { brush_piles: [Spot { x: 60, y: 30 }] })
+
+  // Moving across first keeps it clear of the spruce.
+  for _ in 0..30 {
+    at = saved_pile(tab)
+    if at == to { break }
+    (gap, less, more) = if at.x != to.x {
+      (to.x - at.x, "left", "right")
+    } else {
+      (to.y - at.y, "up", "down")
+    }
+
+    arrow = if gap < 0 { less } else { more }
+    tab.press_in("Brush pile 1", if gap.abs() >= 10 { "shift+{arrow}" } else { arrow })
+  }
+
+  expect saved_pile(tab) == to
 }
 
 test "the editor lists who can eat from a feeder as it's changed" {
