@@ -2,7 +2,7 @@
 
 A winter garden, seen through a window. Twelve wild birds come to it, from Admiral the blue jay down to Pip the chickadee, and each weighs your seed against the bullies and the distance to cover. Can you arrange it so that even Pip gets breakfast?
 
-1. **Arrange.** Hang up to four feeders, choose their seeds, and place up to two brush piles. Drag them about, or tab to one and use the arrow keys, Enter and Delete.
+1. **Arrange.** Hang up to four feeders, choose their seeds, and place up to two brush piles. Drag them about, or tab to one and use the arrow keys, Enter and Delete. An arrow moves it 0.1 m, or 1 m with Shift.
 2. **Watch.** The hour from 7:00 takes two minutes, and can be paused, hurried or wound back. Choose a bird to see its hunger, and how it rates each feeder.
 3. **Read the visitors' book.** It has each bird's favorites, the morning's visits and near meetings, and the mornings before. Press Watch on a line to see it happen again.
 

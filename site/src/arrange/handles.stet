@@ -81,7 +81,7 @@ pub view Handles(children: view()) {
 
 view Handle(piece: Piece, on.press) {
   fn use_key(event: KeyEvent) {
-    step = if event.shift { 10 } else { 2 }
+    step = if event.shift { 10 } else { 1 }
     match event.key {
       "ArrowLeft" => plan.nudge(piece, -step, 0)
       "ArrowRight" => plan.nudge(piece, step, 0)

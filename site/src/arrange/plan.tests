@@ -59,7 +59,7 @@ test "deleting a feeder in mid-drag doesn't hand the drag to the next one" {
 test "the arrow keys move a feeder, until another is in its way" {
   tab = open_tab("/")
   tab.press_in("Tray B", "shift+down")
-  for _ in 0..15 { tab.press("left") }
+  for _ in 0..30 { tab.press("left") }
 
   // It stops at (66, 32), which is 1.6 m from the hopper.
   expect tapes(tab) == ["5.2 m", "6.7 m"]
