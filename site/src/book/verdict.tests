@@ -263,3 +263,11 @@ test "the end of a long verdict can be reached by the keyboard" {
   tab.press("end")
   expect becomes_true(5s, () => notes_show_their_end(tab))
 }
+
+test "a hungry morning isn't given the ribbons that another tab won that day" {
+  tab = paused_at(10)
+  other = at_eight(kind_garden())
+  tab.click("Skip to 8:00")
+  expect other.texts(css("aside .ribbon b")) == ["The smallest regular", "Full house"]
+  expect tab.texts(css(".verdict, aside .ribbon b")) == ["Pip went hungry"]
+}
