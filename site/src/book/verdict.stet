@@ -3,7 +3,7 @@ import ../art/plumage { Portrait }
 import ../rules/birds { Bird }
 import ../rules/journal { Journal }
 import ../rules/morning { Morning }
-import ../rules/ribbons { Ribbon }
+import ../rules/ribbons
 import ./hints { advice }
 import ./mornings { Rosette }
 
@@ -43,7 +43,5 @@ pub view Verdict(of: Morning, history: Journal) {
       }
     </ul>
   }
-  for ribbon in Ribbon.all {
-    if ribbon.day_won(history) == of.day { <Rosette ribbon={ribbon} day_won={of.day}/> }
-  }
+  for ribbon in ribbons.won_by(of, history) { <Rosette ribbon={ribbon} day_won={of.day}/> }
 }

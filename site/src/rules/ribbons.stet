@@ -1,5 +1,8 @@
 // Things to aim for, from the easiest to the hardest.
+import ./birds { Bird }
+import ./clock { last_tick }
 import ./journal { Entry, Journal }
+import ./morning { Morning }
 import ./weather { Forecast }
 
 pub table Ribbon | label: Str             | task: Str {
@@ -25,4 +28,16 @@ pub fn Ribbon.day_won(self, history: Journal) -> Int? {
   }
 
   none
+}
+
+// The ribbons that this morning was the first to win.
+pub fn won_by(played: Morning, history: Journal) -> List<Ribbon> {
+  // No morning is praised for feeding a bird that it left hungry, whatever the book says.
+  claim every ribbon in result {
+    every bird: Bird {
+      played.percent_fed(bird, last_tick) == 100 or (ribbon == :smallest and bird != :pip)
+    }
+  }
+
+  Ribbon.all.filter(ribbon => ribbon.day_won(history) == played.day)
 }

@@ -1,4 +1,3 @@
-import ./birds { Bird }
 import ./garden { Garden }
 import ./journal { Tally }
 
