@@ -17,6 +17,7 @@ pub type Morning {
   flocks: List<List<Visitor>>,
 }
   claim @station.stands_in(@garden)
+  claim @forecast == weather.forecast(@day)
   claim @flocks.size == last_tick + 1 and agree(@flocks, @station.film)
   claim have_eaten_what_they_took(@flocks, @station, @garden)
   claim are_honest(@flocks, @garden, @forecast, @station.stock)
@@ -59,7 +60,7 @@ spec fn are_honest(
 }
 
 pub fn Morning.new(garden: Garden, day: Int) -> Morning {
-  claim result.garden == garden and result.day == day and result.forecast == weather.forecast(day)
+  claim result.garden == garden and result.day == day
 
   var world = World(garden, day)
   var flock = world.roost()

@@ -39,5 +39,14 @@ pub fn won_by(played: Morning, history: Journal) -> List<Ribbon> {
     }
   }
 
-  Ribbon.all.filter(ribbon => ribbon.day_won(history) == played.day)
+  // The morning that's in the book gets just the ribbons that the book gives its day.
+  claim if history.entries.get(played.day - 1) == Entry(played) {
+    every ribbon: Ribbon {
+      result.has(ribbon) == (ribbon.day_won(history) == played.day)
+    }
+  }
+
+  // The book's entry for this day may be another tab's, from a different garden.
+  own = Entry(played)
+  Ribbon.all.filter(it => it.day_won(history) == played.day and it.is_earned(own, played.forecast))
 }
