@@ -271,3 +271,8 @@ test "a hungry morning isn't given the ribbons that another tab won that day" {
   expect other.texts(css("aside .ribbon b")) == ["The smallest regular", "Full house"]
   expect tab.texts(css(".verdict, aside .ribbon b")) == ["Pip went hungry"]
 }
+
+test "Rufus isn't sent for food that Admiral can't use, since he couldn't use it either" {
+  expect outcome(paused_at(720), :rufus)
+    == "73%: Kept away by Admiral, who can use all the same food. Offer it in two places, well apart."
+}
