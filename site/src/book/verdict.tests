@@ -1,5 +1,6 @@
 import test_tabs { BrowserTab, becomes_true, css }
 import ../helpers { notes_show_their_end, open_with, paused_at }
+import ../rules/choice
 import ../rules/feeders { Feeder, Style }
 import ../rules/garden { Garden }
 import ../rules/samples { awkward_garden, feeder, kind_garden }
@@ -275,4 +276,32 @@ test "a hungry morning isn't given the ribbons that another tab won that day" {
 test "Rufus isn't sent for food that Admiral can't use, since he couldn't use it either" {
   expect outcome(paused_at(720), :rufus)
     == "73%: Kept away by Admiral, who can use all the same food. Offer it in two places, well apart."
+}
+
+// Every kind of feeder, with every seed, that a bird can eat from.
+fn menu(bird: Bird) -> List<Feeder> {
+  Style.all
+    .flat_map(style => Seed.all.map(seed => feeder(60, 20, style, seed)))
+    .filter(it => it.handling_for(bird) is not none)
+}
+
+fn food_at(hung: Feeder, bird: Bird) -> Int {
+  choice.food_value(hung.seed.energy, hung.handling_for(bird) else panic("it can eat there"))
+}
+
+test "when advice says to find a kind of food, there's one to find" (layout: Garden, day: u8) {
+  played = Morning(layout, day)
+  for bird in Bird.all {
+    words = advice(played, bird) else continue
+    for bully in Bird.all.filter(it => words.contains("Kept away by {it.label}")) {
+      expect words.contains("he can't use") == menu(bird).any(it => it.handling_for(bully) is none)
+    }
+
+    if words.contains("more food for the work") {
+      expect played.station.visits.filter(it => it.bird == bird).any(visit => {
+        tried = layout.feeders[visit.perch.feeder]
+        menu(bird).any(it => food_at(it, bird) > food_at(tried, bird))
+      })
+    }
+  }
 }
