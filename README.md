@@ -70,6 +70,8 @@ At 8:00, each hungry bird gets advice about whatever cost it the most of its mor
 - It suggests another feeder if fewer than four are hung.
 - If neither applies, it suggests changing another feeder's seed, and lists the other seeds that the bird eats. Of the feeders that hold the bird, it prefers one whose seed the bird can't open, and then the one nearest cover. If no other feeder holds the bird, it says to make one a tray too. If all four ran out, it suggests a different seed in the one nearest cover.
 
+**If a bully kept it away,** the advice is to offer something that the bully can't use. Admiral can use all that Rufus can, so for him it's to offer the food in two places.
+
 ## Where the brief was silent
 
 - Feeders are filled each dawn, and every bird wakes equally hungry. A hungry bird comes to no harm, and is back the next day.

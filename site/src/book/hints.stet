@@ -16,8 +16,9 @@ pub fn advice(of: Morning, bird: Bird) -> Text? {
     :nothing_suits => "Found nothing to eat. Try another seed, or another kind of feeder."
     :seed_gone => shortage_advice(of.garden, bird, of.station.stock)
     :too_exposed => risk_advice(of.garden, bird)
-    :bullied_by(bully) =>
+    :bullied_by(bully) if remedies.can_shut_out(bully, bird) =>
       "Kept away by {bully.label}. Offer something that he can't use, well away from where he eats."
+    :bullied_by(bully) => "Kept away by {bully.label}, who can use all the same food. Offer it in two places, well apart."
     :crowded =>
       "Kept losing out on a perch. Tempt the others elsewhere with a seed that they like more."
     :slow_seed => "Spent too long opening each seed. Find one that's more food for the work."

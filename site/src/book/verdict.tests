@@ -39,7 +39,7 @@ test "an empty garden has one complaint, from all twelve" {
 test "the birds that a bully kept away are listed together, with its name" {
   expect paused_at(720)
     .texts(css(".hungry p"))[2]
-    .starts_with("Quiff, Domino, Hazel, Rufus. Kept away by Admiral.")
+    .starts_with("Quiff, Domino, Hazel. Kept away by Admiral.")
 }
 
 test "feeding Pip wins a ribbon, even while others go hungry" {

@@ -4,6 +4,7 @@ import ./choice { food_value }
 import ./feeders { Feeder, Style }
 import ./garden { Garden, max_brush_piles, max_feeders }
 import ./seeds { Seed }
+import ./spot { spruce }
 
 // A feeder that's no further than this from cover, in decimeters, is as good as beside it.
 const beside_cover = 20
@@ -70,6 +71,14 @@ pub fn for_risk(garden: Garden, bird: Bird, feeder: Feeder) -> RiskRemedy {
 
   better = Seed.all.filter(seed => food(bird, seed) > food(bird, feeder.seed))
   if better.is_empty() { :wait_out_hawk } else { :better_seed(better) }
+}
+
+// Whether some feeder could be hung that this bird can eat from, and the bully can't.
+pub fn can_shut_out(bully: Bird, bird: Bird) -> Bool {
+  Style.all.any(style => Seed.all.any(seed => {
+    feeder = Feeder { spot: spruce, style, seed }
+    feeder.handling_for(bird) is not none and feeder.handling_for(bully) is none
+  }))
 }
 
 // The feeders that a bird can eat from, and that have none of their stock left.
