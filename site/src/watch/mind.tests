@@ -27,3 +27,14 @@ test "a bird can be followed by pressing it in the garden" {
   tab.click(css(".bird.admiral"))
   expect tab.texts(css(".nameplate h2")) == ["Admiral"]
 }
+
+test "at 7:59, when the feeders are deserted, nobody is still waiting for a bully or a perch" {
+  tab = paused_at(719)
+  doings = Bird.all.flat_map(bird => {
+    tab.click(bird.label)
+    tab.texts(css(".doing"))
+  })
+
+  expect doings.size == 12
+  expect doings.filter(it => it.starts_with("Waiting")) == []
+}
