@@ -1,5 +1,6 @@
 import test_tabs { css }
 import ../helpers { paused_at }
+import ../rules/garden { Garden }
 
 with test_tabs
 
@@ -37,4 +38,24 @@ test "at 7:59, when the feeders are deserted, nobody is still waiting for a bull
 
   expect doings.size == 12
   expect doings.filter(it => it.starts_with("Waiting")) == []
+}
+
+// A bird in cover looks out at least every 40 seconds, so its reason may be that old.
+test "what a bird is said to be waiting for was there in the last 40 seconds" (
+  layout: Garden,
+  day: u8,
+  bird: Bird,
+) {
+  played = Morning(layout, day)
+  for tick in 8..=720 {
+    words = doing(played, bird, tick)
+    lately = Bird.all.filter(
+      other => played.station.film[tick - 8..tick + 1].any(it => it.perches.stays.has(other))
+    )
+    if words.ends_with("to leave.") { expect lately.any(it => words.contains(it.label)) }
+    if words.ends_with("for a perch.") { expect lately.count(it => it.outranks(bird)) >= 2 }
+    if words.ends_with("a hawk.") {
+      expect played.forecast.is_hawk_overhead(tick) or played.forecast.is_hawk_overhead(tick - 8)
+    }
+  }
 }
