@@ -12,7 +12,9 @@ import ./weather { Forecast }
 
 // Everyone leaves the feeders in time to be back in cover when the morning ends.
 const closing_tick = last_tick - 15
-const last_departure = closing_tick - 15
+
+// From this tick on, a bird in cover stays there.
+pub const last_departure = closing_tick - 15
 
 pub type Place = cover(Spot) | perch(Perch)
 

@@ -5,7 +5,7 @@ import ../rules/choice { Mood, Prospect, best_food }
 import ../rules/morning { Morning }
 import ../rules/outlook { Hindrance }
 import ../rules/spot { spruce }
-import ../rules/visitor { Errand }
+import ../rules/visitor { Errand, last_departure }
 
 fn waiting_text(hindrance: Hindrance) -> Text {
   match hindrance {
@@ -34,6 +34,7 @@ fn doing(of: Morning, bird: Bird, tick: Int) -> Text {
   match of.visitor(bird, tick).activity {
     :flying(flight) => flying_text(flight.errand)
     :feeding(bout) => "Eating at {of.garden.feeders[bout.perch.feeder].title(bout.perch.feeder)}."
+    :waiting(_) if tick >= last_departure => "Done for the morning."
     :waiting(wait) => match wait.hindrance {
       some(hindrance) => waiting_text(hindrance)
       none => if wait.cover == spruce { "Resting in the spruce." } else { "Resting in the brush." }
