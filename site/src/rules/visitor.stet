@@ -109,6 +109,14 @@ fn World.spot_of(self, place: Place) -> Spot {
   }
 }
 
+// A number from `low` to `high`. Saved mornings are played again from their day, and Stet promises
+// that `below` gives the same numbers in later releases, which it doesn't of `between`.
+fn draw(edit rng: Rng, low: u8, high: u8) -> Int {
+  require low <= high
+
+  low + rng.below(Int(high) - low + 1)
+}
+
 // The flock at dawn, asleep in the spruce.
 pub fn World.roost(edit self) -> List<Visitor> {
   proved require identical(@station, Station(@station.filled))
@@ -116,7 +124,7 @@ pub fn World.roost(edit self) -> List<Visitor> {
 
   var flock = List<Visitor>()
   for bird in Bird.all {
-    until = @rng.between(1, 3 * ticks_a_minute)
+    until = draw(edit @rng, 1, 3 * ticks_a_minute)
     flock.push(Visitor { bird, activity: :waiting(Wait { cover: spruce, until }) })
   }
 
@@ -233,7 +241,7 @@ fn Visitor.look_out(edit self, cover: Spot, edit world: World) {
   now = world.station.now()
   if now >= last_departure { return }
 
-  until = now + world.rng.between(3, 8)
+  until = now + draw(edit world.rng, 3, 8)
   outlook = world.outlook()
   match outlook.decide(@bird, @eaten) {
     :stay(hindrance) => @activity = :waiting(Wait { cover, until, hindrance })
@@ -250,7 +258,8 @@ fn Visitor.arrive(edit self, flight: Flight, edit world: World) {
   match flight.to {
     :perch(perch) => @try_to_land(perch, edit world)
     :cover(cover) => {
-      rest = world.rng.between(10, if flight.errand == :after_visit(:had_enough) { 40 } else { 20 })
+      rest =
+        draw(edit world.rng, 10, if flight.errand == :after_visit(:had_enough) { 40 } else { 20 })
       @activity = :waiting(Wait { cover, until: world.station.now() + rest })
     }
   }
@@ -261,7 +270,7 @@ fn Visitor.try_to_land(edit self, aim: Perch, edit world: World) {
   proved require world.garden.offers(@bird, aim)
 
   now = world.station.now()
-  ends = now + world.rng.between(18, 30) * (if @bird.is_bully() { 2 } else { 1 })
+  ends = now + draw(edit world.rng, 18, 30) * (if @bird.is_bully() { 2 } else { 1 })
   outlook = world.outlook()
   mood = outlook.mood(@bird, @eaten)
   if world.forecast.is_hawk_overhead(now) { return @retreat(aim, :turned_back(none), world) }
