@@ -62,6 +62,13 @@ test "a book from the first release still replays" {
   expect json.decode<Journal>(old_book).replay(1) == Morning(Garden.first(), 1)
 }
 
+// This number is history, and is never to be changed. If mornings have to play differently, make
+// `Entry.records` refuse entries that have no checksum, since their totals may not show the change.
+test "a morning that was saved with no checksum is never shown with different visits" {
+  shown = json.decode<Journal>(old_book).replay(1) else return
+  expect Entry(shown).checksum == 487449920
+}
+
 test "a morning isn't replayed if it wouldn't give the totals that were saved" {
   var kept = json.decode<Journal>(old_book)
   edit entry = kept.entries[0]
