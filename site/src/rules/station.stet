@@ -44,6 +44,13 @@ pub type Station {
     shows(@film, bird, stay.perch, stay.since, @film.size)
       and (stay.since < @film.size or stay.seeds == 0)
   }
+  // No time on a perch is counted twice: a bird's next visit starts after its last one has ended.
+  claim every at, later in @visits {
+    every earlier in @visits[..at] { earlier.bird != later.bird or earlier.to <= later.from }
+  }
+  claim every visit in @visits {
+    if @perches.stays.get(visit.bird) is some(stay) { visit.to <= stay.since }
+  }
   // No time on a perch is left out: it's part of a visit that's recorded, or that's still going on.
   claim every tick, snapshot in @film {
     every bird, _ in snapshot.perches.stays {
@@ -57,10 +64,13 @@ spec fn shows(film: [Snapshot], bird: Bird, perch: Perch, from: Int, to: Int) ->
     and every tick in from..to { film[tick].perches.perch_of(bird) == perch }
 }
 
-// The book never has two birds on one perch at once, or one bird on two.
-pub proof fn visits_never_clash(station: Station, a: Visit, b: Visit) {
-  require station.visits.has(a) and station.visits.has(b) and a.from <= b.from < a.to
-  claim (a.bird == b.bird) == (a.perch == b.perch)
+// Two lines of the book that overlap in time are for different birds, on different perches.
+pub proof fn visits_never_clash(station: Station, one: Size, other: Size) {
+  require one != other and one < station.visits.size and other < station.visits.size
+
+  spec a = station.visits[one]
+  spec b = station.visits[other]
+  claim if a.from <= b.from < a.to { a.bird != b.bird and a.perch != b.perch }
 }
 
 // Each feeder was full at dawn, and birds have only ever sat where the garden has room for them.
