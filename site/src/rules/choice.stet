@@ -59,15 +59,3 @@ pub proof fn safer_is_better(mood: Mood, prospect: Prospect, exposure: u16, mena
   require exposure <= prospect.exposure and menace <= prospect.menace
   claim mood.appeal(Prospect { ..prospect, exposure, menace }) >= mood.appeal(prospect)
 }
-
-// No bird is so timid that it starves in sight of food, within 4 m of cover and with no bully near.
-pub proof fn nobody_starves_for_shyness(timidity: Timidity, prospect: Prospect) {
-  require prospect.exposure <= 40 and prospect.menace == 0
-  require 4 * prospect.energy >= 3 * prospect.handling
-  claim Mood { hunger: 100, timidity }.choose([prospect]) == prospect
-}
-
-// Every seed that a beak can open is as rewarding as that proof requires.
-claim every beak: seeds.Beak {
-  every seed: seeds.Seed { 4 * seed.energy >= 3 * (seeds.handling(beak, seed) else 1) }
-}

@@ -1,7 +1,7 @@
 // The garden at one moment as a bird sees it, and what the bird makes of that.
 import ./birds { Bird }
 import ./choice { Hunger, Mood, Prospect }
-import ./clock { last_tick }
+import ./clock { last_tick, ticks_a_minute }
 import ./garden { Garden }
 import ./perches { Perch, Perches }
 import ./seeds
@@ -231,6 +231,26 @@ pub fn Outlook.decide(self, bird: Bird, eaten: Int) -> Decision {
 
   proof shyness_is_real(self, bird, mood, suitable)
   :stay(@hindrance(bird, mood, suitable))
+}
+
+// No bird is so timid that it starves in sight of food. From 7:54, one that has had nothing sets
+// out if there's seed and a perch for it within 4 m of cover, and no bully or hawk to fear.
+pub proof fn nobody_starves_for_shyness(seen: Outlook, bird: Bird, feeder: Size) {
+  require feeder < seen.garden.feeders.size and seen.stock.size == seen.garden.feeders.size
+
+  spec hung = seen.garden.feeders[feeder]
+
+  require 54 * ticks_a_minute <= seen.tick <= last_tick
+  require hung.handling_for(bird) is not none and seen.is_open_to(bird, feeder)
+  require seen.garden.exposure(hung.spot) <= 40
+  require seen.worst_bully(bird, feeder) is none and not seen.forecast.is_jumpy(seen.tick)
+
+  claim if seen.decide(bird, 0) returns decision { decision is :go(_) }
+
+  mood = seen.mood(bird, 0)
+  prove mood.hunger >= 96
+  prove seen.prospect(bird, feeder) is some(it) and mood.fear(it) <= 40 * 14 * mood.timidity / 300
+  prove seen.pull(bird, mood, feeder) > 0
 }
 
 fn Outlook.is_open_to(self, bird: Bird, feeder: Size) -> Bool {
