@@ -9,7 +9,7 @@ import ./visitor { Visitor, World }
 import ./weather { Forecast }
 
 pub type Morning {
-  pub readonly day: Int,
+  pub readonly day: Size,
   pub readonly garden: Garden,
   pub readonly forecast: Forecast,
   pub readonly station: Station,
@@ -59,8 +59,9 @@ spec fn are_honest(
   }
 }
 
-pub fn Morning.new(garden: Garden, day: Int) -> Morning {
+pub fn Morning.new(garden: Garden, day: Size) -> Morning {
   claim result.garden == garden and result.day == day
+  claim never panics
 
   var world = World(garden, day)
   var flock = world.roost()

@@ -74,19 +74,21 @@ pub data Outlook {
   perches: read Perches,
   stock: [Int],
   forecast: Forecast,
-  tick: Int,
+  tick: Size,
 }
+  where stock.size >= garden.feeders.size
+    and perches.stays.all((_, stay) => stay.perch.feeder < garden.feeders.size)
 
 pub fn breakfast(bird: Bird, weather: Weather) -> Int {
   Int(bird.appetite) * weather.appetite_percent / 100
 }
 
 // Hunger climbs from 60 to 100 over a morning, and a whole breakfast takes 60 off it.
-fn Outlook.hunger(self, bird: Bird, eaten: Int) -> Hunger {
+fn Outlook.hunger(self, bird: Bird, eaten: Size) -> Hunger {
   (60 + 40 * @tick / last_tick - 60 * eaten / breakfast(bird, @forecast.weather)).clamp(0, 100)
 }
 
-pub fn Outlook.mood(self, bird: Bird, eaten: Int) -> Mood {
+pub fn Outlook.mood(self, bird: Bird, eaten: Size) -> Mood {
   spec needed = bird.appetite * @forecast.weather.appetite_percent / 100
   claim result.hunger == max(0, min(100, 60 + @tick / 18 - 60 * eaten / needed))
   claim result.timidity == bird.timidity
@@ -108,6 +110,7 @@ spec fn Outlook.menace(self, bird: Bird, feeder: Size, other: Bird) -> Int {
 
 // The bully that frightens this bird most at a feeder, and how much.
 pub fn Outlook.worst_bully(self, bird: Bird, feeder: Size) -> (Bird, u8)? {
+  require feeder < @garden.feeders.size
   claim every other: Bird { @menace(bird, feeder, other) <= (result?.1 else 0) }
   claim if result is some((bully, menace)) { 0 < menace and menace == @menace(bird, feeder, bully) }
 
@@ -128,6 +131,7 @@ pub fn Outlook.worst_bully(self, bird: Bird, feeder: Size) -> (Bird, u8)? {
 
 // This is none if the bird can't eat from that feeder.
 pub fn Outlook.prospect(self, bird: Bird, index: Size) -> Prospect? {
+  require index < @garden.feeders.size
   spec hung = @garden.feeders[index]
   spec ticks = seeds.handling(bird.beak, hung.seed)
   claim (result is none) == (ticks is none or bird.grams > hung.style.grams_held)
@@ -154,6 +158,7 @@ pub fn Outlook.prospect(self, bird: Bird, index: Size) -> Prospect? {
 // The perch that a bird would land on: a free one, or else that of the lowest bird that it
 // outranks. A bully tries those in the other order.
 pub fn Outlook.perch_for(self, bird: Bird, feeder: Size) -> Perch? {
+  require feeder < @garden.feeders.size
   spec slots = @garden.feeders[feeder].style.perches
   claim (result is none)
     == every slot in 0..slots { not @perches.is_open_to(bird, Perch { feeder, slot }) }
@@ -191,7 +196,7 @@ spec fn Outlook.pull(self, bird: Bird, mood: Mood, feeder: Size) -> Int {
   if @perch_for(bird, feeder) is none { 0 } else { seen.food() - mood.fear(seen) }
 }
 
-pub fn Outlook.decide(self, bird: Bird, eaten: Int) -> Decision {
+pub fn Outlook.decide(self, bird: Bird, eaten: Size) -> Decision {
   spec own = @mood(bird, eaten)
   spec is_ready = not @forecast.is_hawk_overhead(@tick) and (own.hunger >= 20 or bird.is_bully())
 
@@ -208,6 +213,7 @@ pub fn Outlook.decide(self, bird: Bird, eaten: Int) -> Decision {
   }
 
   claim if result is :stay(why) { why.is_real(bird, @garden, @forecast, @stock) }
+  claim never panics
 
   if @forecast.is_hawk_overhead(@tick) { return :stay(:hawk) }
   mood = @mood(bird, eaten)
@@ -236,7 +242,7 @@ pub fn Outlook.decide(self, bird: Bird, eaten: Int) -> Decision {
 // No bird is so timid that it starves in sight of food. From 7:54, one that has had nothing sets
 // out if there's seed and a perch for it within 4 m of cover, and no bully or hawk to fear.
 pub proof fn nobody_starves_for_shyness(seen: Outlook, bird: Bird, feeder: Size) {
-  require feeder < seen.garden.feeders.size and seen.stock.size == seen.garden.feeders.size
+  require feeder < seen.garden.feeders.size
 
   spec hung = seen.garden.feeders[feeder]
 
@@ -245,7 +251,7 @@ pub proof fn nobody_starves_for_shyness(seen: Outlook, bird: Bird, feeder: Size)
   require seen.garden.exposure(hung.spot) <= 40
   require seen.worst_bully(bird, feeder) is none and not seen.forecast.is_jumpy(seen.tick)
 
-  claim if seen.decide(bird, 0) returns decision { decision is :go(_) }
+  claim seen.decide(bird, 0) is :go(_)
 
   mood = seen.mood(bird, 0)
   prove mood.hunger >= 96
@@ -254,6 +260,8 @@ pub proof fn nobody_starves_for_shyness(seen: Outlook, bird: Bird, feeder: Size)
 }
 
 fn Outlook.is_open_to(self, bird: Bird, feeder: Size) -> Bool {
+  require feeder < @garden.feeders.size
+
   @stock[feeder] > 0 and @perch_for(bird, feeder) is not none
 }
 
@@ -277,6 +285,7 @@ fn Outlook.prospects(self, bird: Bird) -> List<Prospect> {
 
 // Of the things that keep a bird from the feeders, this finds the one that's nearest to success.
 fn Outlook.hindrance(self, bird: Bird, mood: Mood, suitable: [Prospect]) -> Hindrance {
+  proved require suitable.all(seen => seen.feeder < @garden.feeders.size)
   claim result is :too_exposed | :seed_gone | :afraid_of(_) | :no_perch
   claim if result == :too_exposed {
     every seen in suitable { not mood.dares(Prospect { ..seen, menace: 0 }) }

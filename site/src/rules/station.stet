@@ -36,6 +36,7 @@ pub type Station {
           + @perches.stays.values()
             .sum(stay => if stay.perch.feeder == feeder { stay.seeds } else { 0 })
   }
+  claim @visits.all(visit => visit.seeds >= 0) and @perches.stays.all((_, stay) => stay.seeds >= 0)
   // Every visit happened: the film shows that bird on that perch, for all of that time.
   claim every visit in @visits {
     visit.from < visit.to and shows(@film, visit.bird, visit.perch, visit.from, visit.to)
@@ -150,6 +151,8 @@ pub fn Station.land(edit self, bird: Bird, perch: Perch) -> Bool {
 
 // A bird can take a seed once it has sat for a tick, if its feeder has any left.
 pub fn Station.take_seed(edit self, bird: Bird) -> Bool {
+  proved require if @perches.perch_of(bird) is some(own) { own.feeder < @stock.size }
+  claim never panics
   claim if (old @perches).stays.get(bird) is some(seated) {
     result == (seated.since < @film.size and (old @stock)[seated.perch.feeder] > 0)
   }

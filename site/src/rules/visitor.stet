@@ -32,7 +32,7 @@ pub data Wait { cover: Spot, until: Int, hindrance: Hindrance? = none }
 pub type Activity = waiting(Wait) | flying(Flight) | feeding(Bout)
 
 // `eaten` is in units of energy.
-pub data Visitor { bird: Bird, activity: Activity, eaten: Int = 0 }
+pub data Visitor { bird: Bird, activity: Activity, eaten: Size = 0 }
 
 // All that the birds share.
 pub type World {
@@ -43,7 +43,7 @@ pub type World {
 }
   claim @station.stands_in(@garden)
 
-pub fn World.new(garden: Garden, day: Int) -> World {
+pub fn World.new(garden: Garden, day: Size) -> World {
   station = Station(garden.feeders.map(feeder => feeder.capacity()))
   World { garden, forecast: weather.forecast(day), station, rng: random.new(day) }
 }
@@ -62,7 +62,7 @@ pub spec fn World.hosts(self, flock: [Visitor]) -> Bool {
 
 // Turns go by rank, so a bird that loses its perch takes off in that same tick.
 pub fn World.play_tick(edit self, edit flock: [Visitor]) {
-  proved require @hosts(flock)
+  proved require @hosts(flock) and @station.now() <= last_tick
   claim @hosts(flock) and @follows(old self)
   claim identical(
     @station.film,
@@ -102,7 +102,13 @@ fn World.outlook(self) -> Outlook {
   }
 }
 
+spec fn World.has(self, place: Place) -> Bool {
+  if place is :perch(perch) { perch.feeder < @garden.feeders.size }
+}
+
 fn World.spot_of(self, place: Place) -> Spot {
+  proved require @has(place)
+
   match place {
     :cover(at) => at
     :perch(perch) => @garden.feeders[perch.feeder].spot
@@ -199,7 +205,7 @@ spec fn Visitor.is_following(self, decision: Decision) -> Bool {
 
 fn Visitor.take_turn(edit self, edit world: World) {
   spec seen = (old world).outlook()
-  proved require @belongs_in(world) and @is_on_time(seen.tick)
+  proved require @belongs_in(world) and @is_on_time(seen.tick) and seen.tick <= last_tick
   proved require @is_honest(world.garden, world.forecast, seen.stock)
   proved require @perch() == seen.perches.perch_of(@bird) or @ousted_by(seen.perches) is not none
   claim @bird == old @bird and @belongs_in(world) and world.follows(old world)
@@ -287,11 +293,15 @@ fn Visitor.try_to_land(edit self, aim: Perch, edit world: World) {
 }
 
 fn Visitor.frightened_by(self, outlook: Outlook, mood: Mood, feeder: Size) -> Bird? {
+  proved require feeder < outlook.garden.feeders.size
+
   (bully, _) = try outlook.worst_bully(@bird, feeder)
   if mood.dares(try outlook.prospect(@bird, feeder)) { none } else { bully }
 }
 
 fn Visitor.feed(edit self, bout: Bout, edit world: World) {
+  proved require world.garden.offers(@bird, bout.perch) and @eaten <= 30 * last_tick
+
   now = world.station.now()
   if @reason_to_leave(bout, world.outlook()) is some(ending) {
     world.station.leave(@bird, ending)
@@ -305,6 +315,8 @@ fn Visitor.feed(edit self, bout: Bout, edit world: World) {
 }
 
 fn Visitor.reason_to_leave(self, bout: Bout, outlook: Outlook) -> Ending? {
+  proved require outlook.garden.offers(@bird, bout.perch)
+
   if outlook.perches.sitter(bout.perch) is some(sitter) and sitter != @bird {
     return :yielded_to(sitter)
   }
@@ -326,12 +338,16 @@ fn Visitor.reason_to_leave(self, bout: Bout, outlook: Outlook) -> Ending? {
 // A bully goes home to the spruce, unless a hawk gives it no time. The rest go to the nearest
 // cover.
 fn Visitor.retreat(edit self, from: Perch, errand: Errand, world: World) {
+  proved require world.has(:perch(from))
+
   goes_home = @bird.is_bully() and not world.forecast.is_hawk_overhead(world.station.now())
   cover = if goes_home { spruce } else { world.garden.nearest_cover(world.spot_of(:perch(from))) }
   @fly(:perch(from), :cover(cover), errand, world)
 }
 
 fn Visitor.fly(edit self, from: Place, to: Place, errand: Errand, world: World) {
+  proved require world.has(from) and world.has(to)
+
   left = world.station.now()
   ticks = 3 + world.spot_of(from).distance(world.spot_of(to)) / 14
   @activity = :flying(Flight { from, to, left, arrives: left + ticks, errand })

@@ -10,7 +10,7 @@ pub table Weather | label: Str    | celsius: Int | appetite_percent: u8 {
 }
 
 // `hawk_at` is the tick at which a hawk comes over.
-pub data Forecast { weather: Weather, hawk_at: Int? = none }
+pub data Forecast { weather: Weather, hawk_at: Size? = none }
 
 pub const hawk_ticks = 3 * ticks_a_minute
 const jumpy_ticks = 15 * ticks_a_minute
@@ -26,7 +26,7 @@ const week = [
 ]
 
 // Days are counted from 1.
-pub fn forecast(day: Int) -> Forecast { week[(day - 1).floor_mod(week.size)] }
+pub fn forecast(day: Size) -> Forecast { week[(day - 1).floor_mod(week.size)] }
 
 pub fn Forecast.is_hawk_overhead(self, tick: Int) -> Bool {
   @hawk_at is some(start) and start <= tick < start + hawk_ticks
