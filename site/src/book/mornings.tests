@@ -48,3 +48,17 @@ test "an old garden can be restored, and that can be undone" {
   tab.click("Undo")
   expect tab.count(css(".feeder")) == 3
 }
+
+test "Restore takes its own row's garden, and a morning that it cuts short is still written" {
+  tab = open_tab("/")
+  for addition in ["Hang a feeder", "Hang a feeder", "Pile brush"] {
+    skip_morning(tab)
+    tab.click(addition)
+  }
+
+  tab.click("Watch the morning")
+  tab.click("Mornings")
+  tab.click("Restore morning 2's garden")
+  expect (tab.count(css(".feeder")), tab.count(css(".brush-pile"))) == (3, 0)
+  expect tab.texts(css(".forecast b")) == ["Morning 5."]
+}

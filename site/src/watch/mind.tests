@@ -23,6 +23,20 @@ test "another bird sees the same garden differently" {
   expect tab.texts(css(".unfit")) == ["Mabel is too heavy for it."]
 }
 
+test "a feeding bird's hunger falls, and its fear goes by the hunger that it landed with" {
+  first = Morning(Garden.first(), 1).station.visits.first_where(it => it.bird == :soot)
+    else panic("Soot visits the tray")
+  tab = paused_at(first.to - 1)
+  tab.click("Soot")
+
+  // She lands at 7:55 with a hunger of 96, and nine millet seeds take off 60 × 36 / 340.
+  expect (60 + first.from / 18, first.seeds) == (96, 9)
+  expect tab.texts(css(".hunger")) == ["Hunger 91"]
+
+  // The tray's fear is 82 × 9 × (110 - 96) / 300.
+  expect tab.texts(css(".fear"))[1] == "Fear 34"
+}
+
 test "a bird can be followed by pressing it in the garden" {
   tab = paused_at(0)
   tab.click(css(".bird.admiral"))
