@@ -74,21 +74,20 @@ pub fn Garden.exposure(self, at: Spot) -> Int {
   at.distance(@nearest_cover(at))
 }
 
-// The piece stands at least 1.6 m from the spruce, and from every other piece.
-spec fn Garden.is_clear(self, piece: Piece) -> Bool {
-  at = @spot_of(piece) else return false
+// The spot is at least 1.6 m from the spruce, and from every piece but `own`.
+spec fn Garden.is_apart(self, at: Spot, own: Piece?) -> Bool {
   at.distance(spruce) >= 16
-    and (every i, other in @feeders { piece == :feeder(i) or at.distance(other.spot) >= 16 })
-    and every i, other in @brush_piles { piece == :brush_pile(i) or at.distance(other) >= 16 }
+    and (every i, other in @feeders { own == :feeder(i) or at.distance(other.spot) >= 16 })
+    and every i, other in @brush_piles { own == :brush_pile(i) or at.distance(other) >= 16 }
+}
+
+spec fn Garden.is_clear(self, piece: Piece) -> Bool {
+  @spot_of(piece) is some(at) and @is_apart(at, piece)
 }
 
 // Whether something could stand at a spot. A piece that's being moved isn't in its own way.
 pub fn Garden.has_room(self, at: Spot, moving: Piece? = none) -> Bool {
-  // A spot is only refused if something is near it.
-  claim result
-    or at.distance(spruce) < 16
-    or @feeders.any(other => at.distance(other.spot) < 16)
-    or @brush_piles.any(other => at.distance(other) < 16)
+  claim result == @is_apart(at, moving)
 
   others = @pieces().filter(piece => moving != piece).filter_map(piece => @spot_of(piece))
   at.distance(spruce) >= clearance and others.all(other => at.distance(other) >= clearance)
