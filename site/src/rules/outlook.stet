@@ -255,7 +255,6 @@ pub proof fn nobody_starves_for_shyness(seen: Outlook, bird: Bird, feeder: Size)
 
   mood = seen.mood(bird, 0)
   prove mood.hunger >= 96
-  prove seen.prospect(bird, feeder) is some(it) and mood.fear(it) <= 40 * 14 * mood.timidity / 300
   prove seen.pull(bird, mood, feeder) > 0
 }
 

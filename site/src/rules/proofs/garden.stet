@@ -16,5 +16,7 @@ proof fn an_edge_is_free(garden: Garden) {
   }
 
   prove every edge in 0..6 { garden.has_room(edge_spots[edge]) or near.has(edge) }
+
+  // Five pieces are too few to block six spots.
   prove not [0, 1, 2, 3, 4, 5].all(edge => near.has(edge))
 }
