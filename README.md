@@ -15,6 +15,13 @@ The page is HTML and SVG, written in Stet, whose pages are experimental. It has 
     stet prove          # proves the claims
     stet release        # writes the site to site/dist
 
+## Questions for the owner
+
+- **Is it a near meeting when one bird lands in the very tick that another leaves?** Today it isn't, unless it drove the other off. Counting those would add about 40% to "just missed". Near meetings are part of the checksum, so saved mornings would have to be checked by the old rule.
+- **If two tabs play the same day, should the second morning be kept?** Today it's dropped with a notice, along with any ribbon that it would have won. Its garden could be played as the next day instead.
+- **Should the page say when a saved book can't be read?** Today it starts a blank one without a word, and keeps the old text in the browser's storage as `journal.unread`. It could say so, and offer that as a download.
+- **Should a finger on the garden scroll the page while arranging?** Today it only drags pieces, and on a phone held sideways the garden is taller than the screen. The garden could be drawn smaller there.
+
 ## The rules that it keeps
 
 A morning is worked out in ticks of five seconds, and leaves a *film* of who sat where at each tick.
@@ -28,7 +35,7 @@ A morning is worked out in ticks of five seconds, and leaves a *film* of who sat
 - *Only tested:* The counts of seeds left that the page shows. Birds eat no faster than their beaks allow.
 
 **A bird chooses by its own hunger, handling time and exposure.**
-- *Proved:* Its hunger comes from the time and from what it has eaten itself, its handling time from its beak and that feeder's seed, and its exposure from the nearest cover. The worst bully nearby adds to its fear. Until 7:57:30, a bird that has rested sets out just when no hawk is overhead, it's peckish or a bully, and food outweighs fear at a feeder that has seed and a perch for it. It makes for the best such feeder. More hunger, a quicker seed or nearer cover never makes a feeder less appealing. A starving bird accepts any seed that it can open within 4 m of cover, if no bully or hawk is about.
+- *Proved:* Its hunger comes from the time and from what it has eaten itself, its handling time from its beak and that feeder's seed, and its exposure from the nearest cover. The worst bully nearby adds to its fear. Until 7:57:30, a bird that has rested sets out just when no hawk is overhead, it's peckish or a bully, and food outweighs fear at a feeder that has seed and a perch for it. It makes for the best such feeder. More hunger, a quicker seed or nearer cover never makes a feeder less appealing. From 7:54, a bird that has had nothing won't stay in cover if there's seed and a perch for it within 4 m of cover, with no bully or hawk about.
 - *Only tested:* How long a bird rests, flies and stays, and why it leaves or turns back.
 
 **Rank decides who yields a perch.**
@@ -36,18 +43,22 @@ A morning is worked out in ticks of five seconds, and leaves a *film* of who sat
 - *Only tested:* It lands on the perch that was picked. A bully prefers a taken perch. Who flees from a bully nearby.
 
 **The book lists only visits that happened.**
-- *Proved:* For every recorded visit, the film shows that bird on that perch for all of that time. No time on a perch is left out, and every visit is over by 8:00. The list for a moment has just the visits that are over. The totals that are saved are each bird's own visits and seeds at each feeder, and whether it was fed. No morning is written twice. A morning that this release wrote always replays just as it was first played.
+- *Proved:* For every recorded visit, the film shows that bird on that perch for all of that time. No time on a perch is left out or counted twice, and every visit is over by 8:00. The list for a moment has just the visits that are over. The totals that are saved are each bird's own visits and seeds at each feeder, and whether it was fed. No morning is written twice. A morning that this release wrote always replays just as it was first played. The ribbons that are picked for a verdict are only for birds that its own morning fed.
 - *Checked on every replay:* The morning gives the totals and the checksum that were saved. If not, it isn't shown. See [Old mornings](#old-mornings).
-- *Only tested:* How a visit ended, the near meetings and the ribbons. Adding up the mornings for a bird's favorites, though picking the highest is proved. Saving and loading, and that the page's rows are those of the right morning.
+- *Only tested:* How a visit ended, the near meetings, and which day won each ribbon. Adding up the mornings for a bird's favorites, though picking the highest is proved. Saving and loading, and that the page's rows are those of the right morning.
 
 **Advice is about something real, and can be followed.**
 - *Proved:* Giving advice never panics, for any bird on any morning. An obstacle is found just for the birds that went hungry. If it's that nothing suited, the bird could eat from no feeder. If it's the open ground, the bird could eat from one, and if it's that the seed ran out, one of those ended empty. Only a bully is blamed for bullying, and the hawk only on a morning that had one.
 - *Proved, of advice about cover or seed that ran out:* Which feeder is a bird's best, and which of its feeders are empty. Brush or a move is suggested just when the feeder is over 2.0 m from cover, and otherwise just the seeds that are more food. A pile or a feeder is only added if one is left. A hopper or a seed that's suggested is one that the bird can use, and isn't what that feeder has already.
-- *Only tested:* Which obstacle cost a bird the most, and so which advice it gets. That it really was crowded out, slowed by its seed, or kept away by that bully. The words, and that they're about the right feeder and morning.
+- *Only tested:* Which obstacle cost a bird the most, and so which advice it gets. That it really was crowded out, slowed by its seed, or kept away by that bully. The words, and that they're about the right feeder and morning. That there is a quicker seed, or food that the bully can't use, when the advice says to find one.
+
+**Pieces stand apart.**
+- *Proved:* A piece that's added or moved ends up at least 1.6 m from the spruce and from every other piece. There's always room to add one, up to four feeders and two piles.
+- *Only tested:* A piece does go where it's sent if there's room, and the arrow keys can reach every spot.
 
 ### Where the proofs stop
 
-- They cover every garden and day, but only calls that return. That working out a morning, or its totals, never panics is only tested, on generated gardens.
+- They cover every garden and day, and it's proved that working out a morning never panics. That working out its totals, near meetings and checksum never panics is only tested, on generated gardens.
 - They take as given the tables of birds, seeds, feeders and weather, and the formulas for Food and fear. Tests pin the checksums of 22 mornings, so a new number that changes one of those is noticed.
 - They don't reach the page. All that it draws, and its controls, are only tested. So is the fact that one garden can feed all twelve on each day of the first week.
 
@@ -55,7 +66,7 @@ A morning is worked out in ticks of five seconds, and leaves a *film* of who sat
 
 The book saves each morning's garden, its totals, and a checksum of its visits, near meetings and seeds left. It plays the morning again to list its visits. If that comes out differently, as it may after a release that changes how birds behave, the page says that the book only has that morning's totals. They still count for favorites and ribbons, but the morning can't be watched, and gives no advice.
 
-A morning that was saved before there were checksums is checked by its totals alone, so a change that only moved the times of its visits would get past.
+A morning that was saved before there were checksums is checked by its totals alone, so a change that only moved the times of its visits would get past. A release that changes how birds behave therefore has to refuse those mornings. A test of one such morning fails if it's shown with different visits.
 
 ## Advice
 
@@ -76,7 +87,7 @@ At 8:00, each hungry bird gets advice about whatever cost it the most of its mor
 
 - Feeders are filled each dawn, and every bird wakes equally hungry. A hungry bird comes to no harm, and is back the next day.
 - Admiral and Spangle are bullies. They take a perch even when another is free, and frighten lower ranks within 4 m.
-- A *near meeting* is a bird giving up a perch, fleeing a bully, turning back from another bird, or landing within ten seconds after another left that feeder.
+- A *near meeting* is a bird giving up a perch, fleeing a bully, turning back from another bird, or landing five or ten seconds after another left that feeder.
 - A bird's favorite seed is the one that has fed it most, and its favorite feeder is the kind that it has visited most.
 - A bird that's driven off keeps the seed that it was opening.
 - The garden can't be changed during a morning. A morning is saved at 8:00, so a reload before then starts it over. If two tabs play the same day, the book keeps the first to finish.
