@@ -15,13 +15,6 @@ The page is HTML and SVG, written in Stet, whose pages are experimental. It has 
     stet prove          # proves the claims
     stet release        # writes the site to site/dist
 
-## Questions for the owner
-
-- **Is it a near meeting when one bird lands in the very tick that another leaves?** Today it isn't, unless it drove the other off. Counting those would add about 40% to "just missed". Near meetings are part of the checksum, so saved mornings would have to be checked by the old rule.
-- **If two tabs play the same day, should the second morning be kept?** Today it's dropped with a notice, along with any ribbon that it would have won. Its garden could be played as the next day instead.
-- **Should the page say when a saved book can't be read?** Today it starts a blank one without a word, and keeps the old text in the browser's storage as `journal.unread`. It could say so, and offer that as a download.
-- **Should a finger on the garden scroll the page while arranging?** Today it only drags pieces, and on a phone held sideways the garden is taller than the screen. The garden could be drawn smaller there.
-
 ## The rules that it keeps
 
 A morning is worked out in ticks of five seconds, and leaves a *film* of who sat where at each tick.
@@ -68,6 +61,15 @@ The book saves each morning's garden, its totals, and a checksum of its visits, 
 
 A morning that was saved before there were checksums is checked by its totals alone, so a change that only moved the times of its visits would get past. A release that changes how birds behave therefore has to refuse those mornings. A test of one such morning fails if it's shown with different visits.
 
+## A book that can't be read
+
+A saved book that can't be read is never replaced by a blank one in silence, and its text isn't lost.
+
+- The page starts a blank book, and says above the garden, "Your saved book couldn't be read, so this is a new one." Beside that, Download the old book saves the text, exactly as it is, as visitors-book.txt.
+- The notice stays, through reloads too, until the new book's first morning is written. The old text is then kept in the browser's storage as `journal.unread`.
+- There's no notice if nothing was ever saved, or if the book can be read, even with mornings that no longer replay. A tab that already has a good book open goes on with it, with no notice.
+- A saved garden that can't be read gives way to the first garden with no notice, since the book can restore one.
+
 ## Advice
 
 At 8:00, each hungry bird gets advice about whatever cost it the most of its morning. Advice is a hint, with no promise of breakfast, and what helps one bird may hurt another. Birds share a line only when their advice is the same. While you arrange, a bird's advice is what it was at 8:00, and speaks of that morning's garden, whatever you've changed since.
@@ -87,10 +89,10 @@ At 8:00, each hungry bird gets advice about whatever cost it the most of its mor
 
 - Feeders are filled each dawn, and every bird wakes equally hungry. A hungry bird comes to no harm, and is back the next day.
 - Admiral and Spangle are bullies. They take a perch even when another is free, and frighten lower ranks within 4 m.
-- A *near meeting* is a bird giving up a perch, fleeing a bully, turning back from another bird, or landing five or ten seconds after another left that feeder.
+- A *near meeting* is a bird giving up a perch, fleeing a bully, turning back from another bird, or landing five or ten seconds after another left that feeder. Landing in the very tick that another bird leaves isn't one, unless it drove the other off.
 - A bird's favorite seed is the one that has fed it most, and its favorite feeder is the kind that it has visited most.
 - A bird that's driven off keeps the seed that it was opening.
-- The garden can't be changed during a morning. A morning is saved at 8:00, so a reload before then starts it over. If two tabs play the same day, the book keeps the first to finish.
+- The garden can't be changed during a morning. A morning is saved at 8:00, so a reload before then starts it over. If two tabs play the same day, the book keeps the first to finish. The second morning is dropped with a notice, along with any ribbon that it would have won.
 - The birds and their numbers are made up for play, and aren't field data.
 
 ## The code
