@@ -1,21 +1,22 @@
 // The page on a phone that's held sideways.
 import test_tabs { BoundingBox, BrowserTab, css, open_blank_tab }
+import ./helpers { skip_morning }
 
 with test_tabs
 
 data Phone { tab: BrowserTab, width: Int, height: Int }
 
-fn Phone.new(width: Int, height: Int) -> Phone {
+fn Phone.new(width: Int, height: Int, has_touch: Bool = true) -> Phone {
   tab = open_blank_tab()
-  tab.add_touch_screen()
+  if has_touch { tab.add_touch_screen() }
   tab.resize(width, height)
   tab.visit("/")
   Phone { tab, width, height }
 }
 
-fn Phone.turn(edit self) {
-  (@width, @height) = (@height, @width)
-  @tab.resize(@width, @height)
+fn Phone.resize(self, width: Int, height: Int) -> Phone {
+  @tab.resize(width, height)
+  Phone { tab: @tab, width, height }
 }
 
 fn encloses(outer: BoundingBox, inner: BoundingBox) -> Bool {
@@ -80,6 +81,99 @@ test "turning the phone leaves a paused morning as it was, and in view" {
   for _ in 0..3 {
     expect phone.tab.texts(css(".time")) == ["7:16"] and phone.tab.is_visible("Play")
     expect phone.shows(picture()) and not phone.tab.overflows_horizontally(css("html"))
-    phone.turn()
+    phone = phone.resize(phone.height, phone.width)
+  }
+}
+
+// These span the sideways screens. 769 is the narrowest at which the book's tables have columns.
+const screens =
+  [667, 720, 769, 844, 932].flat_map(width => [375, 400, 430].map(height => (width, height)))
+
+fn Phone.expect_all_in_view(self) {
+  garden = @tab.bounding_box(picture())
+  expect @shows(picture()) and @shows(css(".forecast")) and @shows(css(".sill"))
+  expect (garden.width / garden.height - 1.6).abs() < 0.001
+  expect garden.width <= 0.75 * F64(@width)
+  expect not @tab.overflows_horizontally(css("html, aside, .roster, .book, .sill button"))
+
+  sill = @tab.bounding_box(css(".sill"))
+  controls = @tab.bounding_boxes(css(".sill button, .sill input, .sill .time"))
+  for control in controls {
+    expect encloses(sill, control) and not control.overlaps(garden)
+    expect controls.count(other => other.overlaps(control)) == 1
+  }
+}
+
+test "on any sideways screen it's all in view, while arranging, while watching and at 8:00" {
+  set_time_limit(120s)
+  phone = Phone(667, 375, has_touch: each(true, false))
+  for control in ["Hang a feeder", "Watch the morning", "Skip to 8:00", "Arrange for tomorrow"] {
+    phone.tab.click(control)
+    for (width, height) in screens { phone.resize(width, height).expect_all_in_view() }
+  }
+}
+
+test "it's all in view with the longest forecast, and on coming back from the book" {
+  set_time_limit(120s)
+  phone = Phone(667, 375)
+  for _ in 0..5 { skip_morning(phone.tab) }
+  phone.tab.click("Mornings")
+  for control in ["Restore morning 1's garden", "Watch morning 5"] {
+    phone.tab.click(control)
+    phone.expect_all_in_view()
+  }
+
+  expect phone.tab.has_text(css(".forecast"), "A hawk is about.")
+}
+
+test "nothing in the garden is smaller than on an upright phone" {
+  phone = Phone(390, 800)
+  parts = css(".glass, .name-tag text, .feeder-tag, .tape text")
+  upright = phone.tab.bounding_boxes(parts)
+  for (width, height) in screens {
+    sideways = phone.resize(width, height).tab.bounding_boxes(parts)
+    for i, box in upright {
+      expect sideways[i].width >= box.width and sideways[i].height >= box.height
+    }
+  }
+}
+
+// Swipes up by 200 pixels, at that fraction of the screen's width. Returns how far the page moved.
+fn Phone.swipe(self, across: F64) -> F64 {
+  @tab.hover(css("h1"))
+  top = @tab.bounding_box(picture()).y
+  @tab.finger_down(css("main"), across * F64(@width), 250.0)
+  @tab.finger_move(css("main"), across * F64(@width), 50.0)
+  @tab.finger_up()
+  top - @tab.bounding_box(picture()).y
+}
+
+test "a swipe in the quarter beside the garden scrolls the page, and one on the garden doesn't" {
+  set_time_limit(120s)
+  phone = Phone(each(667, 932), each(375, 430))
+  expect phone.swipe(0.3) == 0.0
+  for across in [0.75, 0.87, 0.995] { expect phone.swipe(across) > 150.0 }
+}
+
+test "the notes, the regulars and the book can be read to their ends, by only scrolling down" {
+  set_time_limit(120s)
+  phone = Phone(667, 375)
+  phone.tab.click("Watch the morning")
+  phone.tab.click("Skip to 8:00")
+  for end in ["Pip", css("aside li:last-child"), css(".profile:last-child")] {
+    for _ in 0..30 {
+      if phone.shows(end) { break }
+      phone.tab.scroll_by(css("main"), 0.0, 150.0)
+    }
+
+    expect phone.shows(end)
+  }
+
+  for chapter in ["Favorites", "Visits", "Near meetings", "Mornings"] {
+    phone.tab.click(chapter)
+    for (width, height) in screens {
+      phone.tab.resize(width, height)
+      expect not phone.tab.overflows_horizontally(css("html, .book, .book :has(> table)"))
+    }
   }
 }
