@@ -85,6 +85,16 @@ At 8:00, each hungry bird gets advice about whatever cost it the most of its mor
 
 **If a bully kept it away,** the advice is to offer something that the bully can't use. Admiral can use all that Rufus can, so for him it's to offer the food in two places.
 
+## A phone held sideways
+
+On a screen from 667 by 375 to 932 by 430:
+- The whole garden, the forecast and the garden's controls are on the screen together, while arranging, while watching and at 8:00. The controls stand beside the garden, which is neither cropped nor stretched.
+- The garden, its name tags and its labels are no smaller than on an upright phone of 390 by 800.
+- At least a quarter of the width lies beside the garden, and a swipe there scrolls the page. While arranging, a finger on the garden only drags pieces.
+- The regulars, the notes and the book are below, and nothing scrolls sideways. A feeder's kind and seed are chosen in the notes, as on any screen.
+
+That's tested at 15 sizes. The same layout is used for any window from 560 to 992 pixels wide that's at least half again as wide as it's tall.
+
 ## Where the brief was silent
 
 - Feeders are filled each dawn, and every bird wakes equally hungry. A hungry bird comes to no harm, and is back the next day.

@@ -42,7 +42,8 @@ ul, ol { padding: 0; list-style: none; }
 .style-icon { width: 3.6rem; }
 .feeder-letter { font: bold 14px var(--font-heading); fill: var(--ink); text-anchor: middle; }
 
-@media (max-width: 40rem) {
+/* On a phone, upright or sideways. */
+@media (max-width: 40rem), (max-width: 62rem) and (min-aspect-ratio: 3/2) {
   .feeder-tag > * { scale: 1.7; }
 }
 

@@ -50,3 +50,28 @@ aside { grid-area: notes; contain: size; overflow-y: auto; display: flex; flex-d
 @media (max-width: 40rem) {
   .start { flex: 1 0 60%; }
 }
+
+/* On a sideways phone, the sill stands beside the garden, where there's also room to swipe. */
+@media (35rem <= width <= 62rem) and (min-aspect-ratio: 3/2) {
+  main { row-gap: 0.4rem; padding-top: 0.4rem; }
+  h1 { font-size: 1.05rem; }
+  .forecast { font-size: 0.95rem; }
+
+  .window {
+    /* This leaves room for the forecast above, and for the first line of the paper below. */
+    --garden-height: calc(100svh - 6rem);
+    display: grid;
+    grid-template-columns: minmax(0, calc(var(--garden-height) * 1.6)) minmax(max(12rem, 25vw), 1fr);
+    gap: 6px;
+    padding: 6px 0 6px 6px;
+    /* Coming back from the book brings the forecast into view too. */
+    scroll-margin-top: 3rem;
+  }
+
+  .glass { align-self: center; }
+  .sill { align-content: center; margin: -6px 0; padding: 0.4rem; box-shadow: -1px 0 0 #d3c6a9; }
+  .sill > :global(button) { padding-inline: 0; }
+  .sill > :global(:not(.icon, .time)) { flex: 1 0 100%; }
+  .sill :global(.segmented > button) { flex: 1; }
+  aside { padding-top: 0.4rem; }
+}

@@ -11,6 +11,12 @@
 .tape text { font: italic 17px var(--font-heading); fill: #3c4b75; text-anchor: middle; }
 .bully-ring { fill: #b23a2b0f; stroke: #b23a2b66; stroke-width: 1.5; }
 
+/* On a sideways phone the labels are larger, so one at the lawn's edge runs onto the frame. */
+@media (35rem <= width <= 62rem) and (min-aspect-ratio: 3/2) {
+  .handles { overflow: visible; }
+  .tape text { font-size: 24px; }
+}
+
 @media (max-width: 40rem) {
   .tape text { font-size: 26px; }
 }

@@ -128,7 +128,7 @@ view BullyRing(at: Spot) {
   center = stage.point_of(at)
   radius = stage.decimeter * F64(bully_reach)
 
-  <clipPath id="snow"><rect y="328" width={stage.width} height={stage.height}/></clipPath>
+  <clipPath id="snow"><rect y="328" width={stage.width} height={stage.height - 328.0}/></clipPath>
   <ellipse
     class="bully-ring"
     cx={center.x}
