@@ -13,6 +13,7 @@ main {
 header { grid-area: title; display: flex; flex-wrap: wrap; gap: 0 1rem; align-items: baseline; color: var(--paint); }
 h1 { margin-right: auto; font-size: 1.9rem; font-weight: normal; }
 .forecast { font: 1.1rem var(--font-heading); color: #d5d7c4; }
+.unread-book { flex-basis: 100%; margin-top: 0.6rem; }
 .start { margin-right: auto; }
 
 .window { grid-area: window; padding: 12px 12px 0; border-radius: 6px; background: var(--paint); box-shadow: 0 0 70px #ffe9c822; }
@@ -56,6 +57,9 @@ aside { grid-area: notes; contain: size; overflow-y: auto; display: flex; flex-d
   main { row-gap: 0.4rem; padding-top: 0.4rem; }
   h1 { font-size: 1.05rem; }
   .forecast { font-size: 0.95rem; }
+
+  /* It goes first, so that it can be scrolled away without the forecast. */
+  .unread-book { order: -1; margin: 0 0 0.3rem; padding-block: 0.25rem; }
 
   .window {
     /* This leaves room for the forecast above, and for the first line of the paper below. */

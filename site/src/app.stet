@@ -2,6 +2,7 @@ import widgets/toasts
 import ./arrange/editor { Editor, Tools }
 import ./arrange/plan
 import ./book/book { Book }
+import ./book/unread { UnreadBook }
 import ./book/verdict { Advice, Verdict }
 import ./field_guide { Habits, Nameplate }
 import ./outside { BeforeDawn, DuringMorning }
@@ -26,6 +27,7 @@ view Page() {
           }
         }
       />
+      if viewing.unread_book is some(text) { <UnreadBook text={text} class="unread-book"/> }
     </header>
     <GardenWindow/>
     <Notes/>

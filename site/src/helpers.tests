@@ -22,6 +22,13 @@ pub fn open_with(layout: Garden) -> BrowserTab {
   tab
 }
 
+pub fn open_book(saved: Str) -> BrowserTab {
+  tab = open_tab("/")
+  tab.store(:local, "journal", saved)
+  tab.reload()
+  tab
+}
+
 pub fn notes_show_their_end(tab: BrowserTab) -> Bool {
   (notes, last) = (tab.bounding_box(css("aside")), tab.bounding_box(css("aside > :last-child")))
   last.y + last.height <= notes.y + notes.height

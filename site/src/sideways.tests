@@ -37,6 +37,7 @@ test "the page opens with the garden, the forecast and the controls all on the s
   phone = Phone(width, height)
   expect phone.shows(picture()) and phone.tab.bounding_box(picture()).width <= widest
   expect phone.shows(css(".forecast", text: "Morning 1. Mild, 1 °C."))
+  expect not phone.tab.is_visible("Download the old book")
   for control in ["Watch the morning", "Hang a feeder", "Pile brush", "Undo"] {
     expect phone.shows(control)
   }
@@ -175,5 +176,22 @@ test "the notes, the regulars and the book can be read to their ends, by only sc
       phone.tab.resize(width, height)
       expect not phone.tab.overflows_horizontally(css("html, .book, .book :has(> table)"))
     }
+  }
+}
+
+test "the notice of an unread book fits above the garden, and can be scrolled out of the way" {
+  phone = Phone(667, 375)
+  phone.tab.store(:local, "journal", "not a book")
+  for (width, height) in [(1280, 720), (360, 740), (667, 375)] {
+    expect phone.resize(width, height).shows(css(".unread-book, .unread-book > *"))
+    notice = phone.tab.bounding_box(css(".unread-book"))
+    expect notice.y + notice.height < phone.tab.bounding_box(picture()).y
+  }
+
+  phone.tab.scroll_by(css("h1"), 0.0, phone.tab.bounding_box(css("h1")).y - 2.0)
+  phone.expect_all_in_view()
+  for control in ["Watch the morning", "Skip to 8:00"] {
+    phone.tab.click(control)
+    phone.expect_all_in_view()
   }
 }

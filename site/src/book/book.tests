@@ -1,15 +1,8 @@
 import test_tabs { BrowserTab, css, open_tab }
-import ../helpers { skip_morning }
+import ../helpers { open_book, skip_morning }
 import ../rules/samples { old_book }
 
 with test_tabs
-
-fn open_book(saved: Str) -> BrowserTab {
-  tab = open_tab("/")
-  tab.store(:local, "journal", saved)
-  tab.reload()
-  tab
-}
 
 // The heading and first rows of the visits, and of the near meetings.
 fn listings(tab: BrowserTab) -> List<Text> {

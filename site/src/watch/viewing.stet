@@ -1,4 +1,5 @@
 // The morning that's being watched, or that was watched last, and how far it has got.
+import json
 import storage
 import widgets/toasts
 import ../arrange/plan
@@ -18,6 +19,12 @@ live saved =
   storage.slot("journal", Journal {}, on.outside_change: if not @is_watching { turn_to_last_day() })
 
 pub live history = @saved.value
+
+// The saved text that couldn't be read, for as long as a new book stands in for it unsaved.
+pub var unread_book: Text? = if @saved.is_unreadable { unreadable_text() } else { none }
+
+// The slot only tells of another tab's writes if it can read them.
+live other_tabs = storage.watch("journal", on.outside_change: check_unread_book())
 
 pub var latest: Morning? = @saved.value.replay(@saved.value.entries.size)
 pub var is_watching = false
@@ -50,6 +57,7 @@ task play {
 }
 
 pub fn start_morning() {
+  check_unread_book()  // A tab that was asleep may have missed a write.
   plan.select(none)
   @latest = Morning(plan.arrangement, @next_day)
   (@moment, @seen) = (0.0, 0)
@@ -74,6 +82,18 @@ fn write_up() {
   if not @saved.change(it => it.write(day, entry)) {
     toasts.show("Another tab has already written morning {day} in the book.")
   }
+
+  check_unread_book()
+}
+
+// A tab that has a good book goes on with it, whatever has been saved since.
+fn check_unread_book() {
+  if @saved.found is none or @unread_book is not none { @unread_book = unreadable_text() }
+}
+
+fn unreadable_text() -> Text? {
+  text = try Storage.get(:local, "journal")
+  if json.try_decode<Journal>(text) is none { text } else { none }
 }
 
 // Opens a morning that's in the book, at its end.
