@@ -135,3 +135,11 @@ test "an unreadable garden gets no notice" {
   expect day(tab) == "Morning 2." and not has_notice(tab)
   expect tab.texts(css(".tape")) == ["5.2 m to cover", "8.2 m to cover"]
 }
+
+test "a book whose mornings are under another name isn't taken for a blank one" {
+  text = old_book.replace("entries", "entrees")
+  tab = open_book(text)
+  expect offers(tab, text)
+  skip_morning(tab)
+  expect tab.stored(:local, "journal.unread") == text
+}
