@@ -143,3 +143,11 @@ test "a book whose mornings are under another name isn't taken for a blank one" 
   skip_morning(tab)
   expect tab.stored(:local, "journal.unread") == text
 }
+
+test "a damaged book keeps its morning or is offered" (at: u16, lost: u8, added: Text) {
+  start = Int(at) % old_book.size
+  end = min(start + lost, old_book.size)
+  text = "{old_book[..start]}{added}{old_book[end..]}"
+  tab = open_book(text)
+  expect if has_notice(tab) { offers(tab, text) } else { day(tab) == "Morning 2." }
+}
