@@ -67,6 +67,7 @@ A saved book that can't be read is never replaced by a blank one in silence, and
 
 - The page starts a blank book, and says above the garden, "Your saved book couldn't be read, so this is a new one." Beside that, Download the old book saves the text, exactly as it is, as visitors-book.txt.
 - The notice stays, through reloads too, until the new book's first morning is written. The old text is then kept in the browser's storage as `journal.unread`, or `journal.unread.2` if that's taken. If the browser has no room to save that morning, the old text stays where it is, and so does the notice.
+- A book can't be read, either, if it has no mornings but holds something that the page doesn't know, as when the name of its list is damaged.
 - There's no notice if nothing was ever saved, or if the book can be read, even with mornings that no longer replay. A tab that already has a good book open goes on with it, with no notice.
 - A saved garden that can't be read gives way to the first garden with no notice, since the book can restore one.
 

@@ -109,6 +109,18 @@ pub fn Entry.has_fed(self, bird: Bird) -> Bool {
 
 pub fn Entry.hungry(self) -> List<Bird> { Bird.all.filter(bird => not @has_fed(bird)) }
 
+// Decoding skips the names that it doesn't know, so nearly any JSON object would pass for a blank
+// book. One only counts as that if nothing was skipped.
+pub fn read_saved(text: Str) -> Journal? {
+  claim if json.try_decode<Journal>(text) is some(saved) and not saved.entries.is_empty() {
+    identical(result, some(saved))
+  }
+
+  book = try json.try_decode<Journal>(text)
+  if not book.entries.is_empty() { return book }
+  json.decode_strict<Journal>(text) catch _ { return none }
+}
+
 pub fn Journal.next_day(self) -> Int { @entries.size + 1 }
 
 // Returns false unless that's the next day, so no morning is counted twice or written over.

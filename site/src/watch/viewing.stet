@@ -1,5 +1,4 @@
 // The morning that's being watched, or that was watched last, and how far it has got.
-import json
 import storage
 import widgets/toasts
 import ../arrange/plan
@@ -15,8 +14,12 @@ pub table Speed | label: Str | ticks_a_second: F64 {
   rushed        | "10×"      | 60.0
 }
 
-live saved =
-  storage.slot("journal", Journal {}, on.outside_change: if not @is_watching { turn_to_last_day() })
+live saved = storage.slot(
+  "journal",
+  Journal {},
+  from_text: journal.read_saved,
+  on.outside_change: if not @is_watching { turn_to_last_day() },
+)
 
 pub live history = @saved.value
 
@@ -93,7 +96,7 @@ fn check_unread_book() {
 
 fn unreadable_text() -> Text? {
   text = try Storage.get(:local, "journal")
-  if json.try_decode<Journal>(text) is none { text } else { none }
+  if journal.read_saved(text) is none { text } else { none }
 }
 
 // Opens a morning that's in the book, at its end.
