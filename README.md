@@ -94,7 +94,7 @@ On a screen from 667 by 375 to 932 by 430:
 - At least a quarter of the width lies beside the garden, and a swipe there scrolls the page. While arranging, a finger on the garden only drags pieces.
 - The regulars, the notes and the book are below, and nothing scrolls sideways. A feeder's kind and seed are chosen in the notes, as on any screen.
 
-That's tested at 15 sizes. The same layout is used for any window from 560 to 992 pixels wide that's at least half again as wide as it's tall.
+The layout is tested at 15 sizes, and the swipe at four. The same layout is used for any window from 560 to 992 pixels wide that's at least half again as wide as it's tall.
 
 ## Where the brief was silent
 
