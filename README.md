@@ -5,6 +5,7 @@ A winter garden, seen through a window. Twelve wild birds come to it, from Admir
 1. **Arrange.** Hang up to four feeders, choose their seeds, and place up to two brush piles. Drag them about, or tab to one and use the arrow keys, Enter and Delete. An arrow moves it 0.1 m, or 1 m with Shift.
 2. **Watch.** The hour from 7:00 takes two minutes, and can be paused, hurried or wound back. Choose a bird to see its hunger, and how it rates each feeder.
 3. **Read the visitors' book.** It has each bird's favorites, the morning's visits and near meetings, and the mornings before. Press Watch on a line to see it happen again.
+4. **Ask "What if?"** It tries the garden as it stands on the past week's mornings, and shows who would gain or lose breakfast.
 
 The weather repeats each week, with a hawk on the fifth morning and bitter cold on the seventh. The garden and the book are saved in your browser.
 
@@ -86,13 +87,34 @@ At 8:00, each hungry bird gets advice about whatever cost it the most of its mor
 
 **If a bully kept it away,** the advice is to offer something that the bully can't use. Admiral can use all that Rufus can, so for him it's to offer the food in two places.
 
+## What if?
+
+**The comparison.** What if? opens and closes it while arranging, and is disabled while the book is blank. It plays the garden as it stands on the book's last seven mornings, or all of them if there are fewer. Each is that very morning, with only the garden changed. Mornings still to come can't be tried.
+- Each morning has a line, newest first: its number, its weather and any hawk, how many were fed then and would be now, and who gains and who loses breakfast, in pecking order.
+- Each bird has its breakfasts then and now, and its average share then and now. That's the mean of its whole percents at 8:00, rounded down.
+- The total is on the sill, as in "29 of 84 breakfasts with this garden. The book has 16." It's on the screen with the whole garden on a phone, either way up, and at 1280 by 720 even while a seed is chosen.
+- A morning that no longer replays keeps its line, but can't be watched and counts in no figure. No older one takes its place. If none can be compared, a sentence says so in place of the figures.
+- It follows every finished change within a second, including Undo, Restore and another tab's. A drag counts when the piece is put down.
+- It stays open until it's closed or the page is reloaded, but is hidden while anything is watched.
+
+**Watching one.** Watch on a line plays that what-if from 7:00, with the usual controls and thoughts.
+- The forecast begins "What if: morning 5.", and the window has a blue frame and a tag.
+- It keeps the garden that it began with, whatever another tab does.
+- At 8:00 it gives the usual verdict and advice for that garden, and says who gained and lost against the real morning. It wins no ribbon.
+- Back to arranging leaves at any moment. Watch or Restore in the book ends it too, and then does its usual job, even if that's only to say that a morning no longer replays.
+- The book goes on showing only real mornings, in full. Afterwards the garden, Undo, the next morning's number, the regulars' shares and their advice are as they were.
+
+## Labels
+
+Every "m to cover" label, feeder's letter and name tag stays inside the picture, and in front of all feeders and piles. Where a label and a letter cross, the letter is in front, since advice relies on it.
+
 ## A phone held sideways
 
 On a screen from 667 by 375 to 932 by 430:
-- The whole garden, the forecast and the garden's controls are on the screen together, while arranging, while watching and at 8:00. The controls stand beside the garden, which is neither cropped nor stretched.
+- The whole garden, the forecast and the garden's controls are on the screen together, while arranging, while watching and at 8:00. That goes for a what-if too, and for What if? and its total. The controls stand beside the garden, which is neither cropped nor stretched.
 - The garden, its name tags and its labels are no smaller than on an upright phone of 390 by 800.
 - At least a quarter of the width lies beside the garden, and a swipe there scrolls the page. While arranging, a finger on the garden only drags pieces.
-- The regulars, the notes and the book are below, and nothing scrolls sideways. A feeder's kind and seed are chosen in the notes, as on any screen.
+- The comparison, the regulars, the notes and the book are below, and nothing scrolls sideways. A feeder's kind and seed are chosen in the notes, as on any screen.
 
 The layout is tested at 15 sizes, and the swipe at four. The same layout is used for any window from 560 to 992 pixels wide that's at least half again as wide as it's tall.
 
