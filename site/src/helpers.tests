@@ -1,5 +1,5 @@
 import json
-import test_tabs { BrowserTab, css, open_tab }
+import test_tabs { BoundingBox, BrowserTab, css, open_tab }
 import ./rules/garden { Garden }
 
 pub fn paused_at(tick: Int) -> BrowserTab {
@@ -32,4 +32,9 @@ pub fn open_book(saved: Str) -> BrowserTab {
 pub fn notes_show_their_end(tab: BrowserTab) -> Bool {
   (notes, last) = (tab.bounding_box(css("aside")), tab.bounding_box(css("aside > :last-child")))
   last.y + last.height <= notes.y + notes.height
+}
+
+pub fn encloses(outer: BoundingBox, inner: BoundingBox) -> Bool {
+  outer.x <= inner.x <= outer.x + outer.width - inner.width
+    and outer.y <= inner.y <= outer.y + outer.height - inner.height
 }

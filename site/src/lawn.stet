@@ -1,5 +1,5 @@
 // Everything that stands on the lawn, drawn from the back to the front.
-import ./art/furniture { BrushPile, FeederOnPole }
+import ./art/furniture { BrushPile, FeederOnPole, FeederTag }
 import ./art/scenery { Spruce }
 import ./art/stage
 import ./rules/feeders
@@ -12,14 +12,19 @@ pub view Lawn(garden: Garden, stock: [Int]) {
     at = garden.spot_of(piece) else continue
     match piece {
       :feeder(index) => <Standing at={at} class="feeder">
-        <FeederOnPole
-          feeder={garden.feeders[index]}
-          letter={feeders.letter(index)}
-          seeds_left={stock[index]}
-        />
+        <FeederOnPole feeder={garden.feeders[index]} seeds_left={stock[index]}/>
       </Standing>
       :brush_pile(_) => <Standing at={at} class="brush-pile"><BrushPile/></Standing>
     }
+  }
+}
+
+// These are drawn after the lawn, so that nothing on it hides one.
+pub view Letters(garden: Garden) {
+  for index, feeder in garden.feeders key index {
+    <Standing at={feeder.spot} class="letter">
+      <FeederTag style={feeder.style} letter={feeders.letter(index)}/>
+    </Standing>
   }
 }
 

@@ -3,7 +3,7 @@ import ./arrange/handles { Handles }
 import ./arrange/plan
 import ./art/scenery { Backdrop, Snowfall }
 import ./art/stage
-import ./lawn { Lawn }
+import ./lawn { Lawn, Letters }
 import ./rules/clock { last_tick }
 import ./rules/morning { Morning }
 import ./rules/weather
@@ -17,12 +17,13 @@ pub view BeforeDawn() {
       stock={plan.arrangement.feeders.map(feeder => feeder.capacity())}
     />
   </Picture>
-  <Handles><Roosting/></Handles>
+  <Handles><Letters garden={plan.arrangement}/><Roosting/></Handles>
 }
 
 pub view DuringMorning(of: Morning) {
   <Picture day={of.day} tick={viewing.tick}>
     <Lawn garden={of.garden} stock={of.station.film[viewing.tick].stock}/>
+    <Letters garden={of.garden}/>
     <Flock of={of}/>
   </Picture>
 }

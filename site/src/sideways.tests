@@ -1,6 +1,6 @@
 // The page on a phone that's held sideways.
 import test_tabs { BoundingBox, BrowserTab, css, open_blank_tab }
-import ./helpers { skip_morning }
+import ./helpers { encloses, skip_morning }
 
 with test_tabs
 
@@ -17,11 +17,6 @@ fn Phone.new(width: Int, height: Int, has_touch: Bool = true) -> Phone {
 fn Phone.resize(self, width: Int, height: Int) -> Phone {
   @tab.resize(width, height)
   Phone { tab: @tab, width, height }
-}
-
-fn encloses(outer: BoundingBox, inner: BoundingBox) -> Bool {
-  outer.x <= inner.x <= outer.x + outer.width - inner.width
-    and outer.y <= inner.y <= outer.y + outer.height - inner.height
 }
 
 // Whether all of every match is on the screen.

@@ -8,12 +8,23 @@
 
 .tape, .bully-ring { pointer-events: none; }
 .tape line { stroke: #55679788; stroke-width: 2.5; stroke-dasharray: 0 8; stroke-linecap: round; }
-.tape text { font: italic 17px var(--font-heading); fill: #3c4b75; text-anchor: middle; }
 .bully-ring { fill: #b23a2b0f; stroke: #b23a2b66; stroke-width: 1.5; }
 
-/* On a sideways phone the labels are larger, so one at the lawn's edge runs onto the frame. */
+.tape text {
+  font: italic 17px var(--font-heading);
+  fill: #3c4b75;
+  text-anchor: middle;
+  /* A rim of snow keeps it clear in front of a feeder or a pile. */
+  stroke: #eef2fa;
+  stroke-width: 0.2em;
+  stroke-linejoin: round;
+  paint-order: stroke;
+  /* It slides just far enough to stay in the picture. 50% is half its own width, in any font. */
+  transform-box: fill-box;
+  translate: clamp(50% + 6px - var(--room-left), 0px, var(--room-right) - 50% - 6px);
+}
+
 @media (35rem <= width <= 62rem) and (min-aspect-ratio: 3/2) {
-  .handles { overflow: visible; }
   .tape text { font-size: 24px; }
 }
 

@@ -117,10 +117,18 @@ const brush_outline = "M-74 14 V-26 L-36 -62 H36 L74 -26 V14 Z"
 // A tape measure from a feeder to its nearest cover.
 view Tape(from: Spot, to: Spot) {
   (start, end) = (stage.point_of(from), stage.point_of(to))
+  baseline = min(start.y + 25.0, stage.height - 9.0)
 
   <g class="tape">
     <line x1={start.x} y1={start.y} x2={end.x} y2={end.y}/>
-    <text x={start.x} y={start.y + 25.0}>"{in_meters(from.distance(to))} to cover"</text>
+    <text
+      x={start.x}
+      y={baseline}
+      style.--room-left="{start.x}px"
+      style.--room-right="{stage.width - start.x}px"
+    >
+      "{in_meters(from.distance(to))} to cover"
+    </text>
   </g>
 }
 

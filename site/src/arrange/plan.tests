@@ -27,7 +27,8 @@ test "a drag moves a feeder, and is saved" {
   tab.pointer_up()
   tab.reload()
   expect tapes(tab) == ["5.0 m", "8.2 m"]
-  expect tab.attribute(css(".feeder", text: "A"), "transform") == "translate(312 560)"
+  expect tab.attribute(css(".letter", text: "A"), "transform") == "translate(312 560)"
+  expect tab.attribute(css(".feeder:has(rect.seed-level)"), "transform") == "translate(312 560)"
 }
 
 test "a whole drag is one step to undo" {

@@ -38,9 +38,7 @@ pub view StyleIcon(style: Style, seed: Seed) {
   </svg>
 }
 
-pub view FeederOnPole(feeder: Feeder, letter: Str, seeds_left: Int) {
-  pole = if feeder.style == :tray { 0 } else { -14 }
-
+pub view FeederOnPole(feeder: Feeder, seeds_left: Int) {
   <ellipse rx="40" ry="8" fill="#b7c4e2" opacity="0.55"/>
   if feeder.style == :tray {
     <path d="M0 0 V-86 M0 -60 L-24 -86 M0 -60 L24 -86" stroke="#7d5b3f" stroke-width="6"/>
@@ -58,6 +56,12 @@ pub view FeederOnPole(feeder: Feeder, letter: Str, seeds_left: Int) {
     seed={feeder.seed}
     fullness={F64(seeds_left) / F64(feeder.capacity())}
   />
+}
+
+// The letter that hangs on a feeder's pole.
+pub view FeederTag(style: Style, letter: Str) {
+  pole = if style == :tray { 0 } else { -14 }
+
   <g class="feeder-tag" transform="translate({pole} -34)">
     <circle r="11" fill="#fdf6e6" stroke="#7d5b3f" stroke-width="1.5"/>
     <text class="feeder-letter" y="5">{letter}</text>

@@ -1,6 +1,7 @@
 // The birds in the picture.
 import ../art/plumage { Figure }
 import ../art/pose { Pose }
+import ../art/stage
 import ../rules/birds { Bird }
 import ../rules/morning { Morning }
 import ../rules/spot { spruce }
@@ -50,10 +51,13 @@ view Sprite(bird: Bird, stance: Pose, is_alarmed: Bool = false) {
 }
 
 view NameTag(bird: Bird, stance: Pose) {
-  above = stance.at.y - 44.0 * plumage.drawn_size(bird) * stance.scale
   half_width = 10 + 4 * bird.label.size
 
-  <g class="name-tag" transform="translate({stance.at.x.round_to(1)} {above.round_to(1)})">
+  // It stays inside the picture when its bird is at an edge.
+  across = stance.at.x.clamp(F64(half_width), stage.width - F64(half_width))
+  above = max(stance.at.y - 44.0 * plumage.drawn_size(bird) * stance.scale, 27.0)
+
+  <g class="name-tag" transform="translate({across.round_to(1)} {above.round_to(1)})">
     <rect x={-half_width} y="-27" width={2 * half_width} height="21" rx="10"/>
     <path d="M-5 -7 L0 0 L5 -7 Z"/>
     <text y="-12">{bird.label}</text>
