@@ -1,5 +1,7 @@
 import ./feeders { Feeder, Style }
 import ./garden { Garden }
+import ./journal { Entry, Journal }
+import ./morning { Morning }
 import ./seeds { Seed }
 import ./spot { Spot }
 
@@ -33,3 +35,21 @@ pub fn awkward_garden() -> Garden {
 
 // A book as the first release saved it, after one morning in the first garden.
 pub const old_book: Str = embed "old_book.json"
+
+// The first garden, with another seed in Hopper A.
+pub fn first_garden_with(seed: Seed) -> Garden {
+  var layout = Garden.first()
+  layout.feeders[0].seed = seed
+  layout
+}
+
+// A book of this many mornings, all in the first garden.
+pub fn book_of(mornings: Size) -> Journal {
+  Journal { entries: List.filled_by(mornings, i => Entry(Morning(Garden.first(), i + 1))) }
+}
+
+// The same book, but with these mornings no longer replaying.
+pub fn spoiled(take book: Journal, days: [Int]) -> Journal {
+  for day in days { book.entries[day - 1].checksum = 0 }
+  book
+}
