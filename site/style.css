@@ -14,6 +14,7 @@
   --fed: #38794f;
   --hungry: #c9821c;
   --fear: #b23a2b;
+  --what-if: #2f5590;
 }
 
 html { background: var(--wall); }

@@ -32,6 +32,10 @@ h1 { margin-right: auto; font-size: 1.9rem; font-weight: normal; }
   box-shadow: 0 -1px 0 #d3c6a9, 0 4px 0 #c2b391, 0 10px 16px #0005;
 }
 
+.total { order: 2; flex: 1 0 100%; text-align: right; }
+
+main.comparing { grid-template-areas: "title title" "window notes" "comparison comparison" "roster roster" "book book"; }
+.comparison { grid-area: comparison; }
 .roster { grid-area: roster; }
 .book { grid-area: book; }
 
@@ -46,10 +50,14 @@ aside { grid-area: notes; contain: size; overflow-y: auto; display: flex; flex-d
   .sill { margin-inline: -9px; padding-inline: 9px; }
   aside { contain: none; }
   main.notes-first { grid-template-areas: "title" "window" "notes" "roster" "book"; }
+  main.comparing { grid-template-areas: "title" "window" "comparison" "roster" "notes" "book"; }
+  main.comparing.notes-first { grid-template-areas: "title" "window" "notes" "comparison" "roster" "book"; }
 }
 
 @media (max-width: 40rem) {
-  .start { flex: 1 0 60%; }
+  .start { flex: 1 0 calc(100% - 12rem); }
+  .sill > :global(:is(.start, .undo, .toggle)) { padding-inline: 0.4rem; }
+  .total { text-align: center; }
 }
 
 /* On a sideways phone, the sill stands beside the garden, where there's also room to swipe. */
@@ -76,6 +84,8 @@ aside { grid-area: notes; contain: size; overflow-y: auto; display: flex; flex-d
   .sill { align-content: center; margin: -6px 0; padding: 0.4rem; box-shadow: -1px 0 0 #d3c6a9; }
   .sill > :global(button) { padding-inline: 0; }
   .sill > :global(:not(.icon, .time)) { flex: 1 0 100%; }
+  .sill > :global(button:is(.undo, .toggle)) { flex-basis: 40%; }
+  .total { font-size: 0.85rem; text-align: center; }
   .sill :global(.segmented > button) { flex: 1; }
   aside { padding-top: 0.4rem; }
 }

@@ -4,6 +4,8 @@ import ./arrange/plan
 import ./book/book { Book }
 import ./book/unread { UnreadBook }
 import ./book/verdict { Advice, Verdict }
+import ./compare/comparing
+import ./compare/comparison { Comparison, Toggle, Total }
 import ./field_guide { Habits, Nameplate }
 import ./outside { BeforeDawn, DuringMorning }
 import ./roster { Roster }
@@ -15,7 +17,7 @@ import ./watch/news { News }
 import ./watch/viewing
 
 view Page() {
-  <main class="light" class.notes-first={plan.selected is not none}>
+  <main class="light" class.notes-first={plan.selected is not none} class.comparing={comparing.is_shown}>
     <header>
       <h1>"Regulars at the Feeder"</h1>
       <Forecast
@@ -31,6 +33,7 @@ view Page() {
     </header>
     <GardenWindow/>
     <Notes/>
+    if comparing.is_shown { <Comparison class="comparison"/> }
     <Roster class="roster"/>
     <Book class="book"/>
     <toasts.ToastList/>
@@ -65,6 +68,8 @@ view GardenWindow() {
           "Watch the morning"
         </button>
         <Tools/>
+        <Toggle class="toggle"/>
+        if comparing.is_shown { <Total class="total"/> }
       </div>
     }
   </div>

@@ -1,6 +1,7 @@
 import json
 import test_tabs { BoundingBox, BrowserTab, css, open_tab }
 import ./rules/garden { Garden }
+import ./rules/journal { Journal }
 
 pub fn paused_at(tick: Int) -> BrowserTab {
   tab = open_tab("/")
@@ -28,6 +29,21 @@ pub fn open_book(saved: Str) -> BrowserTab {
   tab.reload()
   tab
 }
+
+pub fn open_comparison(book: Journal, layout: Garden) -> BrowserTab {
+  tab = open_book(json.encode(book))
+  tab.store(:local, "garden", json.encode(layout))
+  tab.click("What if?")
+  tab
+}
+
+// Changes the seed in Hopper A, and leaves its editor open.
+pub fn fill_hopper(tab: BrowserTab, seed: Str) {
+  tab.press_in("Hopper A", "enter")
+  tab.click(seed)
+}
+
+pub fn total(tab: BrowserTab) -> Text { tab.texts(css(".total p")).join("") }
 
 pub fn notes_show_their_end(tab: BrowserTab) -> Bool {
   (notes, last) = (tab.bounding_box(css("aside")), tab.bounding_box(css("aside > :last-child")))

@@ -30,7 +30,7 @@ pub view Tools() {
   >
     <Icon name={icons.plus}/>"Pile brush" <small class="spare">"{spare_piles} left"</small>
   </button>
-  <button class="ghost" disabled={not plan.can_undo} on.click={plan.take_back()}>
+  <button class="ghost undo" disabled={not plan.can_undo} on.click={plan.take_back()}>
     <Icon name={icons.undo_2}/>"Undo"
   </button>
 }

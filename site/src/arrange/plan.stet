@@ -14,6 +14,9 @@ var draft: Garden? = none
 
 pub var selected: Piece? = none
 pub live arrangement = @draft else @saved.value
+
+// This leaves out a drag until its piece is put down.
+pub live settled = @saved.value
 pub live can_undo = @history.can_undo()
 
 fn forget_history() {

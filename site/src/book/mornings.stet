@@ -13,11 +13,10 @@ data Line { day: Int, sky: Text, layout: Text, fed: Int, hungry: Text }
 pub Line is fields.Fields
 
 fn Line.new(day: Int, entry: Entry) -> Line {
-  forecast = weather.forecast(day)
   hungry = entry.hungry()
   Line {
     day,
-    sky: forecast.weather.label + (if forecast.hawk_at is none { "" } else { ", hawk" }),
+    sky: weather.forecast(day).in_brief(),
     layout: describe(entry.garden),
     fed: Bird.all.size - hungry.size,
     hungry: if hungry.is_empty() {

@@ -28,6 +28,10 @@ const week = [
 // Days are counted from 1.
 pub fn forecast(day: Size) -> Forecast { week[(day - 1).floor_mod(week.size)] }
 
+pub fn Forecast.in_brief(self) -> Text {
+  @weather.label + (if @hawk_at is none { "" } else { ", hawk" })
+}
+
 pub fn Forecast.is_hawk_overhead(self, tick: Int) -> Bool {
   @hawk_at is some(start) and start <= tick < start + hawk_ticks
 }

@@ -25,10 +25,16 @@ fn Shares.percent(self, bird: Bird) -> Int { @percents[Int(bird)] }
 
 fn Shares.has_fed(self, bird: Bird) -> Bool { @percent(bird) == 100 }
 
-pub fn Shares.breakfasts(self) -> Int { Bird.all.count(bird => @has_fed(bird)) }
+fn Shares.breakfasts(self) -> Int { Bird.all.count(bird => @has_fed(bird)) }
+
+pub data Figure { then: Int, now: Int }
 
 // How one morning ended, and how it would have with another garden.
 pub data Outcome { then: Shares, now: Shares }
+
+pub fn Outcome.breakfasts(self) -> Figure {
+  Figure { then: @then.breakfasts(), now: @now.breakfasts() }
+}
 
 pub fn Outcome.gainers(self) -> List<Bird> {
   Bird.all.filter(bird => @now.has_fed(bird) and not @then.has_fed(bird))
@@ -59,8 +65,6 @@ pub fn compare(week: [PastMorning], layout: Garden) -> List<Trial> {
     outcome: past.shares.map(then => Outcome { then, now: Shares(Morning(layout, past.day)) }),
   })
 }
-
-pub data Figure { then: Int, now: Int }
 
 // The mornings that count in the figures. There's at least one, so they have an average.
 pub type Summary { outcomes: List<Outcome> }
