@@ -32,6 +32,14 @@ h1 { margin-right: auto; font-size: 1.9rem; font-weight: normal; }
   box-shadow: 0 -1px 0 #d3c6a9, 0 4px 0 #c2b391, 0 10px 16px #0005;
 }
 
+/* A what-if is seen through a blueprint of the window. */
+.what-if { background: repeating-linear-gradient(-45deg, var(--what-if) 0 10px, #4770ad 0 20px); }
+/* Starting one from the comparison brings its forecast into view too. */
+.window.what-if { scroll-margin-top: 6rem; }
+.what-if .glass { outline: 2px dashed #fff; }
+.what-if .sill { background: linear-gradient(#eef3fb, #d3dff2); box-shadow: 0 -1px 0 #a9bcdb, 0 4px 0 #8ba3ca, 0 10px 16px #0005; }
+.what-if-tag { position: absolute; top: 0; right: 0; padding: 0.1rem 0.6rem 0.2rem; border-bottom-left-radius: 6px; background: var(--what-if); color: #fff; font: italic 1rem var(--font-heading); }
+
 .total { order: 2; flex: 1 0 100%; text-align: right; }
 
 main.comparing { grid-template-areas: "title title" "window notes" "comparison comparison" "roster roster" "book book"; }
@@ -81,7 +89,7 @@ aside { grid-area: notes; contain: size; overflow-y: auto; display: flex; flex-d
   }
 
   .glass { align-self: center; }
-  .sill { align-content: center; margin: -6px 0; padding: 0.4rem; box-shadow: -1px 0 0 #d3c6a9; }
+  .window .sill { align-content: center; margin: -6px 0; padding: 0.4rem; box-shadow: -1px 0 0 #d3c6a9; }
   .sill > :global(button) { padding-inline: 0; }
   .sill > :global(:not(.icon, .time)) { flex: 1 0 100%; }
   .sill > :global(button:is(.undo, .toggle)) { flex-basis: 40%; }

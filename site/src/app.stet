@@ -3,7 +3,8 @@ import ./arrange/editor { Editor, Tools }
 import ./arrange/plan
 import ./book/book { Book }
 import ./book/unread { UnreadBook }
-import ./book/verdict { Advice, Verdict }
+import ./book/verdict { Advice, RibbonsWon, Verdict }
+import ./compare/changes { AgainstReal }
 import ./compare/comparing
 import ./compare/comparison { Comparison, Toggle, Total }
 import ./field_guide { Habits, Nameplate }
@@ -22,12 +23,13 @@ view Page() {
       <h1>"Regulars at the Feeder"</h1>
       <Forecast
         day={
-          if viewing.is_watching and viewing.latest is some(latest) {
-            latest.day
+          if viewing.is_watching and viewing.shown is some(shown) {
+            shown.day
           } else {
             viewing.next_day
           }
         }
+        is_what_if={viewing.imagined is not none}
       />
       if viewing.unread_book is some(text) { <UnreadBook text={text} class="unread-book"/> }
     </header>
@@ -40,12 +42,12 @@ view Page() {
   </main>
 }
 
-view Forecast(day: Int) {
+view Forecast(day: Int, is_what_if: Bool) {
   forecast = weather.forecast(day)
   extra = forecast.weather.appetite_percent - 100
 
   <p class="forecast">
-    <b>"Morning {day}. "</b>
+    <b>if is_what_if { "What if: morning {day}. " } else { "Morning {day}. " }</b>
     "{forecast.weather.label}, {forecast.weather.celsius} °C."
     if extra > 0 { " Birds need {extra}% more." }
     if forecast.hawk_at is not none { " A hawk is about." }
@@ -53,9 +55,12 @@ view Forecast(day: Int) {
 }
 
 view GardenWindow() {
-  <div class="window" id="window">
-    if viewing.is_watching and viewing.latest is some(latest) {
-      <div class="glass"><DuringMorning of={latest}/></div>
+  <div class="window" class.what-if={viewing.imagined is not none} id="window">
+    if viewing.is_watching and viewing.shown is some(shown) {
+      <div class="glass">
+        <DuringMorning of={shown}/>
+        if viewing.imagined is not none { <p class="what-if-tag">"Only a what-if"</p> }
+      </div>
       <div class="sill"><Controls/></div>
     } else {
       <div class="glass"><BeforeDawn/></div>
@@ -79,13 +84,17 @@ view Notes() {
   <aside class="paper" aria-label="Notes" tabindex="0">
     if plan.selected is some(piece) {
       <Editor piece={piece}/>
-    } else if viewing.is_watching and viewing.latest is some(latest) {
-      if viewing.tick == last_tick {
-        <Verdict of={latest} history={viewing.history}/>
-      } else {
+    } else if viewing.is_watching and viewing.shown is some(shown) {
+      if viewing.tick < last_tick {
         <Nameplate bird={viewing.followed}/>
-        <Mind of={latest} bird={viewing.followed} tick={viewing.tick}/>
+        <Mind of={shown} bird={viewing.followed} tick={viewing.tick}/>
         <News/>
+      } else if viewing.imagined is some(imagined) {
+        <AgainstReal of={imagined}/>
+        <Verdict of={shown}/>
+      } else {
+        <Verdict of={shown}/>
+        <RibbonsWon of={shown} history={viewing.history}/>
       }
     } else {
       if viewing.latest is none { <Welcome/> }

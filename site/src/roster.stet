@@ -4,16 +4,16 @@ import ./rules/birds { Bird }
 import ./watch/viewing
 
 pub view Roster(...section) {
-  live percents = Bird.all.map(bird => viewing.latest?.percent_fed(bird, viewing.tick) else 0)
+  live percents = Bird.all.map(bird => viewing.shown?.percent_fed(bird, viewing.tick) else 0)
 
   <section class="paper" aria-label="The regulars" ...>
     <p class="score">
-      if viewing.latest is some(latest) {
+      if viewing.shown is some(shown) {
         <b>"{@percents.count(percent => percent == 100)} of {Bird.all.size}"</b>
         if viewing.is_watching {
           " have had breakfast"
         } else {
-          " were fed on morning {latest.day}"
+          " were fed on morning {shown.day}"
         }
       } else {
         <b>"The regulars"</b>" in pecking order"
@@ -38,7 +38,7 @@ view Regular(bird: Bird, percent: Int) {
     <small class="share" id="share-{bird.name}">
       if percent == 100 {
         "✓ fed"
-      } else if viewing.latest is none {
+      } else if viewing.shown is none {
         "hungry"
       } else {
         "{percent}%"

@@ -75,7 +75,8 @@ pub view VisitLog(of: Morning) {
 }
 
 pub view MeetingLog(of: Morning) {
-  live so_far = viewing.near_meetings.filter(meeting => meeting.tick <= viewing.seen)
+  live met = meetings.during(of)
+  live so_far = @met.filter(meeting => meeting.tick <= viewing.seen)
   live lines = @so_far.map(meeting => meeting_line(of, meeting))
   live details = [column("story", "What happened")]
 

@@ -14,7 +14,7 @@ pub view Advice(of: Morning, bird: Bird) {
   }
 }
 
-pub view Verdict(of: Morning, history: Journal) {
+pub view Verdict(of: Morning) {
   // The lowest ranks come first, since they're the ones to worry about.
   live groups = Bird.all.reversed().group_by(bird => advice(of, bird))
   live fed = copy @groups.get(none) else []
@@ -43,5 +43,8 @@ pub view Verdict(of: Morning, history: Journal) {
       }
     </ul>
   }
+}
+
+pub view RibbonsWon(of: Morning, history: Journal) {
   for ribbon in ribbons.won_by(of, history) { <Rosette ribbon={ribbon} day_won={of.day}/> }
 }

@@ -1,7 +1,17 @@
 // Gains and losses, which are told apart by an arrow and a word as well as by color.
 import icons { Icon }
 import ../rules/birds { Bird }
-import ../rules/what_if { Figure, Outcome }
+import ../rules/what_if { Figure, Outcome, WhatIf }
+
+// What a what-if adds to the verdict.
+pub view AgainstReal(of: WhatIf) {
+  fed = of.outcome.breakfasts()
+
+  <div class="against-real">
+    <p><b>"{fed.now} fed,"</b>" against {fed.then} on the real morning {of.played.day}."</p>
+    <GainsAndLosses of={of.outcome}/>
+  </div>
+}
 
 pub view GainsAndLosses(of: Outcome) {
   (gainers, losers) = (of.gainers(), of.losers())

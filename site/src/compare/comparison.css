@@ -17,7 +17,8 @@ header { grid-column: 1 / -1; display: flex; flex-wrap: wrap; gap: 0 1rem; align
 
 .then-and-now { display: inline-flex; gap: 0.4rem; align-items: center; white-space: nowrap; font-variant-numeric: tabular-nums; }
 .who { --portrait: 1.7rem; display: flex; gap: 0.4rem; align-items: center; }
-section :global(:is(th, td)) { min-width: 0; padding-inline: 0.4rem; background: none; white-space: normal; }
+section :global(:is(th, td)) { min-width: 0; padding-inline: 0.4rem; }
+section :global(:is(th, td:nth-child(4))) { white-space: normal; }
 .birds :global(td) { height: auto; padding-block: 0.15rem; }
 
 @media (max-width: 74rem) {
@@ -26,11 +27,11 @@ section :global(:is(th, td)) { min-width: 0; padding-inline: 0.4rem; background:
 
 @media (max-width: 40rem) {
   section { padding-inline: 0.4rem; }
-  section :global(:is(th, td)) { padding-inline: 0.2rem; font-size: 0.875rem; }
+  section :global(:is(th, td)) { padding-inline: 0.2rem; font-size: 0.875rem; white-space: normal; }
   .then-and-now { flex-wrap: wrap; gap: 0 0.2rem; }
 
   /* A morning takes two rows, with its gains and losses under the rest. */
-  .trials :global(tr) { display: grid; grid-template-columns: 3.9rem 1fr 5.8rem 5rem; align-items: center; padding-block: 0.3rem; border-bottom: 1px solid var(--rule); }
-  .trials :global(:is(th, td)) { height: auto; padding-block: 0.1rem; border: none; box-shadow: none; }
+  .trials :global(tr) { display: grid; grid-template-columns: 3.8rem 1fr 5.8rem 5.4rem; align-items: center; padding-block: 0.3rem; border-bottom: 1px solid var(--rule); }
+  .trials :global(:is(th, td)) { width: auto; height: auto; padding-block: 0.1rem; border: none; background: none; box-shadow: none; }
   .trials :global(tr > :nth-child(4)) { grid-area: 2 / 1 / auto / -1; }
 }

@@ -1,5 +1,6 @@
 // The garden as it stands, beside the past week as it was.
 import fields
+import icons { Icon }
 import extra/data_table { column }
 import ../art/plumage { Portrait }
 import ../rules/birds { Bird }
@@ -65,6 +66,7 @@ const trial_columns = [
   drawn("sky", "Weather"),
   drawn("fed", "Fed, {then_to_now}"),
   drawn("changes", "Who gains or loses breakfast"),
+  data_table.actions_column("Watch it", width: 100),
 ]
 
 view Trials(trials: [Trial]) {
@@ -80,6 +82,13 @@ view Trials(trials: [Trial]) {
         ("fed", some(outcome)) => <ThenAndNow of={outcome.breakfasts()}/>
         ("changes", some(outcome)) => <GainsAndLosses of={outcome}/>
         ("changes", none) => <span class="muted">{viewing.no_replay_text(trial.day)}</span>
+        ("actions", some(_)) => <button
+          class="ghost small"
+          aria-label="Watch the what-if of morning {trial.day}"
+          on.click={viewing.start_what_if(trial.day)}
+        >
+          <Icon name={icons.binoculars}/>"Watch"
+        </button>
         else => {}
       }
     }

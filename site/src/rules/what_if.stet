@@ -66,6 +66,16 @@ pub fn compare(week: [PastMorning], layout: Garden) -> List<Trial> {
   })
 }
 
+// One trial in full, to be watched.
+pub type WhatIf { pub readonly played: Morning, pub readonly outcome: Outcome }
+
+// This is none for a morning that's still to come, or that no longer replays.
+pub fn play_out(history: Journal, day: Size, layout: Garden) -> WhatIf? {
+  real = try history.replay(day)
+  played = Morning(layout, day)
+  WhatIf { played, outcome: Outcome { then: Shares(real), now: Shares(played) } }
+}
+
 // The mornings that count in the figures. There's at least one, so they have an average.
 pub type Summary { outcomes: List<Outcome> }
   claim not @outcomes.is_empty()

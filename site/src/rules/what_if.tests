@@ -69,3 +69,13 @@ test "the figures are those of two books, one of which had the tried garden all 
     now: 24 - other_book.entries.sum(it => it.hungry().size),
   }
 }
+
+test "with its own garden, a what-if is the real morning, and no later one can be tried" (
+  layout: Garden,
+) {
+  var book = book_of(1)
+  real = Morning(layout, 2)
+  expect book.write(2, Entry(real))
+  expect play_out(book, 2, layout)?.played == real
+  expect play_out(book, 3, layout) is none
+}

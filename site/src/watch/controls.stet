@@ -29,13 +29,31 @@ pub view Controls() {
       </button>
     }
   </div>
+  if viewing.imagined is none { <Onward/> } else { <SkipAndBack/> }
+}
 
-  // This is one button with two jobs, so that it keeps the focus as the morning ends.
+// This is one button with two jobs, so that it keeps the focus as the morning ends.
+view Onward() {
   <button
     class="onward"
     class.primary={viewing.is_finished}
     on.click={if viewing.is_finished { viewing.back_to_arranging() } else { viewing.skip_to_end() }}
   >
     if viewing.is_finished { "Arrange for tomorrow" } else { "Skip to 8:00" }
+  </button>
+}
+
+// A what-if can be left at any moment. Skip stays at 8:00, so that the slider keeps its width.
+view SkipAndBack() {
+  live is_over = viewing.tick == last_tick
+
+  fn skip() {
+    viewing.skip_to_end()
+    Window.focus("back")
+  }
+
+  <button class="skip" disabled={@is_over} on.click={skip()}>"Skip to 8:00"</button>
+  <button id="back" class="back" class.primary={@is_over} on.click={viewing.back_to_arranging()}>
+    "Back to arranging"
   </button>
 }

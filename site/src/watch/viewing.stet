@@ -7,6 +7,7 @@ import ../rules/clock { last_tick }
 import ../rules/journal { Entry, Journal }
 import ../rules/meetings
 import ../rules/morning { Morning }
+import ../rules/what_if { WhatIf }
 
 pub table Speed | label: Str | ticks_a_second: F64 {
   gentle        | "1×"       | 6.0
@@ -18,7 +19,7 @@ live saved = storage.slot(
   "journal",
   Journal {},
   from_text: journal.read_saved,
-  on.outside_change: if not @is_watching { turn_to_last_day() },
+  on.outside_change: follow_other_tab(),
 )
 
 pub live history = @saved.value
@@ -29,7 +30,13 @@ pub var unread_book: Text? = if @saved.is_unreadable { unreadable_text() } else 
 // The slot only tells of another tab's writes if it can read them.
 live other_tabs = storage.watch("journal", on.outside_change: check_unread_book())
 
+// This is always a real morning. It's the one that the book lists, and the only one that's written.
 pub var latest: Morning? = @saved.value.replay(@saved.value.entries.size)
+
+// A what-if is watched in front of `latest`, which stays finished behind it.
+pub var imagined: WhatIf? = none
+
+pub live shown = if @imagined is some(it) { some(it.played) } else { @latest }
 pub var is_watching = false
 pub var is_playing = false
 pub var speed = Speed.gentle
@@ -38,13 +45,15 @@ pub var followed = Bird.pip
 // This counts ticks, and has a fraction so that flights are smooth.
 pub var moment = F64(last_tick)
 
-// The furthest tick that has been reached, which stays put when the morning is wound back.
+// The furthest tick that `latest` has reached, which stays put when the morning is wound back.
 pub var seen = last_tick
 
 pub live tick = @moment.floor().to_int_clamped(0, last_tick)
 pub live is_finished = @seen == last_tick
-pub live near_meetings = if @latest is some(played) { meetings.during(played) } else { [] }
+pub live near_meetings = if @shown is some(played) { meetings.during(played) } else { [] }
 pub live next_day = @history.next_day()
+
+tested claim if @imagined is not none { @is_watching and @is_finished }
 
 task play {
   run while @is_playing
@@ -65,6 +74,18 @@ pub fn start_morning() {
   @latest = Morning(plan.arrangement, @next_day)
   (@moment, @seen) = (0.0, 0)
   (@is_watching, @is_playing) = (true, true)
+}
+
+pub fn start_what_if(day: Size) {
+  @imagined = what_if.play_out(@history, day, plan.settled) else return toasts.show(no_replay_text(day))
+  plan.select(none)
+  @moment = 0.0
+  (@is_watching, @is_playing) = (true, true)
+  Window.scroll_into_view("window")
+}
+
+fn end_what_if() {
+  if @imagined is not none { back_to_arranging() }
 }
 
 pub fn seek(to: F64) {
@@ -107,6 +128,15 @@ fn turn_to(take played: Morning?) {
 
 fn turn_to_last_day() { turn_to(@history.replay(@next_day - 1)) }
 
+// What's being watched goes on, but behind a what-if the book keeps up.
+fn follow_other_tab() {
+  if @imagined is not none {
+    @latest = @history.replay(@next_day - 1)
+  } else if not @is_watching {
+    turn_to_last_day()
+  }
+}
+
 pub fn no_replay_text(day: Int) -> Text {
   "Morning {day} no longer plays out as it was written, so the book only has its totals."
 }
@@ -120,7 +150,7 @@ pub fn set_speed(chosen: Speed) { @speed = chosen }
 
 pub fn back_to_arranging() {
   turn_to_last_day()
-  @is_watching = false
+  (@imagined, @is_watching) = (none, false)
 }
 
 pub fn follow(bird: Bird) {
@@ -130,6 +160,7 @@ pub fn follow(bird: Bird) {
 
 // Winds back to just before something in the book, so that it's seen to happen.
 pub fn replay(bird: Bird, at: Int) {
+  end_what_if()
   follow(bird)
   seek(F64(at - 8))
   (@is_watching, @is_playing, @speed) = (true, true, Speed.gentle)
@@ -138,6 +169,7 @@ pub fn replay(bird: Bird, at: Int) {
 
 // A morning that's left part of the way through goes on unwatched, and is written up all the same.
 pub fn watch_again(day: Int) {
+  end_what_if()
   played = @history.replay(day) else return toasts.show(no_replay_text(day))
   skip_to_end()
   turn_to(played)
