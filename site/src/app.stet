@@ -18,7 +18,11 @@ import ./watch/news { News }
 import ./watch/viewing
 
 view Page() {
-  <main class="light" class.notes-first={plan.selected is not none} class.comparing={comparing.is_shown}>
+  <main
+    class="light"
+    class.notes-first={plan.selected is not none}
+    class.comparing={comparing.is_shown}
+  >
     <header>
       <h1>"Regulars at the Feeder"</h1>
       <Forecast
@@ -47,7 +51,9 @@ view Forecast(day: Int, is_what_if: Bool) {
   extra = forecast.weather.appetite_percent - 100
 
   <p class="forecast">
-    <b>if is_what_if { "What if: morning {day}. " } else { "Morning {day}. " }</b>
+    <b>
+      if is_what_if { "What if: morning {day}. " } else { "Morning {day}. " }
+    </b>
     "{forecast.weather.label}, {forecast.weather.celsius} °C."
     if extra > 0 { " Birds need {extra}% more." }
     if forecast.hawk_at is not none { " A hawk is about." }

@@ -1,6 +1,6 @@
 import test_tabs { becomes_true, css, open_tab }
-import ./helpers { notes_show_their_end, open_with, skip_morning }
-import ./rules/samples { kind_garden }
+import ./helpers { notes_show_their_end, open_comparison, open_with, skip_morning }
+import ./rules/samples { book_of, kind_garden }
 
 with test_tabs
 
@@ -84,4 +84,12 @@ test "the page survives someone pressing things at random" {
   tab = open_tab("/")
   tab.set_frame_rate(4)
   tab.run_random_steps(80)
+}
+
+test "the page survives someone pressing things at random, from the middle of a what-if" {
+  set_time_limit(120s)
+  tab = open_comparison(book_of(2), kind_garden())
+  tab.set_frame_rate(4)
+  tab.click("Watch the what-if of morning 1")
+  tab.run_random_steps(60)
 }

@@ -1,6 +1,9 @@
 // The page on a phone that's held sideways.
+import json
 import test_tabs { BoundingBox, BrowserTab, css, open_blank_tab }
-import ./helpers { encloses, skip_morning }
+import ./helpers { encloses, skip_morning, total }
+import ./rules/garden { Garden }
+import ./rules/samples { book_of, first_garden_with, kind_garden, spoiled }
 
 with test_tabs
 
@@ -191,4 +194,55 @@ test "the notice of an unread book fits above the garden, and can be scrolled ou
     phone.tab.click(control)
     phone.expect_all_in_view()
   }
+}
+
+// Opens the comparison on eight mornings in the first garden.
+fn Phone.compare(self, layout: Garden, lost_days: [Int] = []) {
+  @tab.store(:local, "journal", json.encode(spoiled(book_of(8), lost_days)))
+  @tab.store(:local, "garden", json.encode(layout))
+  @tab.click("What if?")
+}
+
+test "on any sideways screen it's all in view, with the comparison open and in a what-if" {
+  set_time_limit(240s)
+  phone = Phone(667, 375, has_touch: each(true, false))
+  phone.compare(kind_garden(), lost_days: [3])
+  for (width, height) in screens {
+    phone.resize(width, height).expect_all_in_view()
+    expect encloses(phone.tab.bounding_box(css(".sill")), phone.tab.bounding_box(css(".total")))
+    expect not phone.tab.overflows_horizontally(css(".comparison, .comparison :has(> table)"))
+  }
+
+  phone.tab.resize(667, 375)
+  phone.tab.click("Watch the what-if of morning 5")
+  phone.expect_all_in_view()
+  phone.tab.click("Skip to 8:00")
+  for (width, height) in screens { phone.resize(width, height).expect_all_in_view() }
+  phone.tab.resize(667, 375)
+  phone.tab.click("Back to arranging")
+  phone.expect_all_in_view()
+}
+
+test "the total is on the screen with the whole garden, and so is a what-if's forecast" {
+  set_time_limit(120s)
+  (width, height) = each((1280, 720), (390, 800), (360, 640), (667, 375))
+  phone = Phone(width, height, has_touch: width < 1280)
+  phone.compare(first_garden_with(:peanuts))
+  expect total(phone.tab) == "29 of 84 breakfasts with this garden. The book has 16."
+  expect phone.shows(picture()) and phone.shows(css(".total"))
+  expect not phone.tab.overflows_horizontally(css("html, .comparison :is(td, :has(> table))"))
+
+  phone.tab.click("Watch the what-if of morning 2")
+  expect phone.shows(picture()) and phone.shows(css(".forecast")) and phone.shows(css(".sill"))
+  phone.tab.click("Back to arranging")
+  expect phone.shows(picture()) and phone.shows(css(".total"))
+}
+
+test "on a laptop, the total stays on the screen while a seed is chosen" {
+  laptop = Phone(1280, 720, has_touch: false)
+  laptop.compare(Garden.first())
+  laptop.tab.click("Hopper A")
+  laptop.tab.click("Hulled hearts")
+  expect total(laptop.tab) == "17 of 84 breakfasts with this garden. The book has 16."
+  for target in [picture(), css(".total"), css(".picker")] { expect laptop.shows(target) }
 }

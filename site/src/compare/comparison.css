@@ -34,4 +34,6 @@ section :global(:is(th, td:nth-child(4))) { white-space: normal; }
   .trials :global(tr) { display: grid; grid-template-columns: 3.8rem 1fr 5.8rem 5.4rem; align-items: center; padding-block: 0.3rem; border-bottom: 1px solid var(--rule); }
   .trials :global(:is(th, td)) { width: auto; height: auto; padding-block: 0.1rem; border: none; background: none; box-shadow: none; }
   .trials :global(tr > :nth-child(4)) { grid-area: 2 / 1 / auto / -1; }
+  .trials :global(tr > :last-child) { padding-inline: 0; }
+  .birds :global(th:last-child) { width: 48%; }
 }
