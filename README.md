@@ -46,6 +46,15 @@ A morning is worked out in ticks of five seconds, and leaves a *film* of who sat
 - *Proved, of advice about cover or seed that ran out:* Which feeder is a bird's best, and which of its feeders are empty. Brush or a move is suggested just when the feeder is over 2.0 m from cover, and otherwise just the seeds that are more food. A pile or a feeder is only added if one is left. A hopper or a seed that's suggested is one that the bird can use, and isn't what that feeder has already.
 - *Only tested:* Which obstacle cost a bird the most, and so which advice it gets. That it really was crowded out, slowed by its seed, or kept away by that bully. The words, and that they're about the right feeder and morning. That there is a quicker seed, or food that the bully can't use, when the advice says to find one.
 
+**A what-if is just what would have happened.**
+- *Proved:* The mornings that are compared are the book's last seven, or all if there are fewer, newest first. One has figures, and can be played out, just when it still replays, so no morning that's still to come can be. A what-if is that day's morning, worked out as a real one is, with the garden that it's given. With the morning's own garden it's the real morning in every detail, and no bird's share changes.
+- *Proved, of the figures:* "Then" is each bird's share on the real morning, and those fed then are the ones that the book has as fed. Gainers and losers are just the birds whose breakfast changes, in pecking order, and they account for the whole difference. The total, each bird's breakfasts and its average share, rounded down, are over just the mornings that replay.
+- *Only tested:* That the page tries the garden as it stands, follows each change, and shows each figure in its place.
+- *Only measured:* With a year's book, in Chromium on a desktop machine, opening it takes about 0.3 s and following a change under 0.1 s.
+
+**A what-if leaves no trace.**
+- *Only tested:* However it ends, the saved book's text is unchanged, all four chapters read as before, and no ribbon is shown as won. The page keeps a what-if apart from the real morning, which is the only one that it ever writes.
+
 **Pieces stand apart.**
 - *Proved:* A piece that's added or moved ends up at least 1.6 m from the spruce and from every other piece. There's always room to add one, up to four feeders and two piles.
 - *Only tested:* A piece does go where it's sent if there's room, and the arrow keys can reach every spot.
@@ -101,8 +110,8 @@ At 8:00, each hungry bird gets advice about whatever cost it the most of its mor
 - The forecast begins "What if: morning 5.", and the window has a blue frame and a tag.
 - It keeps the garden that it began with, whatever another tab does.
 - At 8:00 it gives the usual verdict and advice for that garden, and says who gained and lost against the real morning. It wins no ribbon.
-- Back to arranging leaves at any moment. Watch or Restore in the book ends it too, and then does its usual job, even if that's only to say that a morning no longer replays.
-- The book goes on showing only real mornings, in full. Afterwards the garden, Undo, the next morning's number, the regulars' shares and their advice are as they were.
+- Back to arranging leaves at any moment, and takes the place of Arrange for tomorrow. Watch or Restore in the book ends it too, and then does its usual job, even if that's only to say that a morning no longer replays.
+- The book goes on showing only real mornings, in full, and keeps up with another tab's. The row of regulars shows the what-if. Afterwards the garden, Undo, the next morning's number, the regulars' shares and their advice are as they were.
 
 ## Labels
 
@@ -130,7 +139,7 @@ The layout is tested at 15 sizes, and the swipe at four. The same layout is used
 
 ## The code
 
-In site/src, rules/ has the simulation and its claims, with no vars or views. The rest of the claims about advice are in book/hints.stet. art/ has the pictures, and arrange/, watch/ and book/ have the three things that one does.
+In site/src, rules/ has the simulation and its claims, with no vars or views. The rest of the claims about advice are in book/hints.stet. art/ has the pictures, and arrange/, watch/, book/ and compare/ have the four things that one does.
 
 It uses Stet's look, icons, tabs, toasts, data_table and undo. It leaves out:
 - sortable, which orders a list, where these pieces stand anywhere on a lawn

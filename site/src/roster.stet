@@ -10,11 +10,7 @@ pub view Roster(...section) {
     <p class="score">
       if viewing.shown is some(shown) {
         <b>"{@percents.count(percent => percent == 100)} of {Bird.all.size}"</b>
-        if viewing.is_watching {
-          " have had breakfast"
-        } else {
-          " were fed on morning {shown.day}"
-        }
+        if viewing.is_watching { " have had breakfast" } else { " were fed on morning {shown.day}" }
       } else {
         <b>"The regulars"</b>" in pecking order"
       }
@@ -36,13 +32,7 @@ view Regular(bird: Bird, percent: Int) {
     {bird.label}
     <span class="meter"><span style.width="{percent}%"></span></span>
     <small class="share" id="share-{bird.name}">
-      if percent == 100 {
-        "✓ fed"
-      } else if viewing.shown is none {
-        "hungry"
-      } else {
-        "{percent}%"
-      }
+      if percent == 100 { "✓ fed" } else if viewing.shown is none { "hungry" } else { "{percent}%" }
     </small>
   </button>
 }

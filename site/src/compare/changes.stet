@@ -18,7 +18,9 @@ pub view GainsAndLosses(of: Outcome) {
 
   <div class="changes">
     if not gainers.is_empty() {
-      <p class="gain"><Icon name={icons.arrow_up}/><span><b>"Gained: "</b>{names(gainers)}</span></p>
+      <p class="gain">
+        <Icon name={icons.arrow_up}/><span><b>"Gained: "</b>{names(gainers)}</span>
+      </p>
     }
     if not losers.is_empty() {
       <p class="loss"><Icon name={icons.arrow_down}/><span><b>"Lost: "</b>{names(losers)}</span></p>

@@ -77,7 +77,8 @@ pub fn start_morning() {
 }
 
 pub fn start_what_if(day: Size) {
-  @imagined = what_if.play_out(@history, day, plan.settled) else return toasts.show(no_replay_text(day))
+  @imagined =
+    what_if.play_out(@history, day, plan.settled) else return toasts.show(no_replay_text(day))
   plan.select(none)
   @moment = 0.0
   (@is_watching, @is_playing) = (true, true)
