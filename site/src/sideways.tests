@@ -230,7 +230,9 @@ test "the total is on the screen with the whole garden, and so is a what-if's fo
   phone.compare(first_garden_with(:peanuts))
   expect total(phone.tab) == "29 of 84 breakfasts with this garden. The book has 16."
   expect phone.shows(picture()) and phone.shows(css(".total"))
-  expect not phone.tab.overflows_horizontally(css("html, .comparison :is(td, :has(> table))"))
+  expect not phone.tab.overflows_horizontally(
+    css("html, .comparison, .comparison :is(td, :has(> table))")
+  )
 
   phone.tab.click("Watch the what-if of morning 2")
   expect phone.shows(picture()) and phone.shows(css(".forecast")) and phone.shows(css(".sill"))

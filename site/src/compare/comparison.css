@@ -25,13 +25,14 @@ section :global(:is(th, td:nth-child(4))) { white-space: normal; }
   section { grid-template-columns: minmax(0, 1fr); }
 }
 
-@media (max-width: 40rem) {
-  section { padding-inline: 0.4rem; }
+@media (max-width: 48rem) {
+  /* A table reaches 10px to either side, for the highlight on its rows. */
+  section { padding-inline: 10px; }
   section :global(:is(th, td)) { padding-inline: 0.2rem; font-size: 0.875rem; white-space: normal; }
   .then-and-now { flex-wrap: wrap; gap: 0 0.2rem; }
 
   /* A morning takes two rows, with its gains and losses under the rest. */
-  .trials :global(tr) { display: grid; grid-template-columns: 3.8rem 1fr 5.8rem 5.4rem; align-items: center; padding-block: 0.3rem; border-bottom: 1px solid var(--rule); }
+  .trials :global(tr) { display: grid; grid-template-columns: 3.8rem 1fr minmax(5.8rem, 1fr) 5.4rem; align-items: center; padding-block: 0.3rem; border-bottom: 1px solid var(--rule); }
   .trials :global(:is(th, td)) { width: auto; height: auto; padding-block: 0.1rem; border: none; background: none; box-shadow: none; }
   .trials :global(tr > :nth-child(4)) { grid-area: 2 / 1 / auto / -1; }
   .trials :global(tr > :last-child) { padding-inline: 0; }
