@@ -4,7 +4,7 @@ A winter garden, seen through a window. Twelve wild birds come to it, from Admir
 
 1. **Arrange.** Hang up to four feeders, choose their seeds, and place up to two brush piles. Drag them about, or tab to one and use the arrow keys, Enter and Delete. An arrow moves it 0.1 m, or 1 m with Shift.
 2. **Watch.** The hour from 7:00 takes two minutes, and can be paused, hurried or wound back. Choose a bird to see its hunger, and how it rates each feeder.
-3. **Read the visitors' book.** It has each bird's favorites, the morning's visits and near meetings, and the mornings before. Press Watch on a line to see it happen again.
+3. **Read the visitors' book.** It has each bird's favorites, the morning's visits and near meetings, and the mornings before. Press Watch on a line to see it happen again, or Tear out to be rid of a morning.
 4. **Ask "What if?"** It tries the garden as it stands on the past week's mornings, and shows who would gain or lose breakfast.
 
 The weather repeats each week, with a hawk on the fifth morning and bitter cold on the seventh. The garden and the book are saved in your browser.
@@ -112,6 +112,21 @@ At 8:00, each hungry bird gets advice about whatever cost it the most of its mor
 - At 8:00 it gives the usual verdict and advice for that garden, and says who gained and lost against the real morning. It wins no ribbon.
 - Back to arranging leaves at any moment, and takes the place of Arrange for tomorrow. Watch or Restore in the book ends it too, and then does its usual job, even if that's only to say that a morning no longer replays.
 - The book goes on showing only real mornings, in full, and keeps up with another tab's. The row of regulars shows the what-if. Afterwards the garden, Undo, the next morning's number, the regulars' shares and their advice are as they were.
+
+## Tearing out a morning
+
+Every line of Mornings has Tear out, even one that no longer replays. It's disabled while anything is watched, even at 8:00. It asks first: "Tear out morning 8? This can't be undone." Keep it has the focus, and Escape does the same. Only Tear it out changes the book.
+
+- The morning leaves at once. Favorites, ribbons, What if?, the row of regulars, the advice, Visits and Near meetings then go by the mornings that remain. A ribbon belongs to the earliest of those that earned it.
+- The others keep their numbers, and so their weather. A morning from the middle leaves a gap that's never filled while a later one remains. What if? reaches back past gaps for its seven mornings.
+- The next morning is the one after the newest that remains, or morning 1. With none left, the book is an ordinary blank one.
+- The garden and Undo stay as they are.
+
+**In another tab:**
+- One that's arranging follows without a reload.
+- If it's asking about that same morning, its question is withdrawn, with a notice. An answer never tears out a different morning that has taken the number since.
+- If it's watching that morning, or a what-if of it, it goes back to arranging, with a notice. Anything else that it's watching goes on.
+- A new morning that's under way keeps its number, and is written at 8:00, even if that leaves a gap before it. If the book has a later morning by then, it's dropped with a notice.
 
 ## Labels
 
