@@ -36,7 +36,7 @@ pub view Book(...section) {
 }
 
 view Pages(chapter: Chapter) {
-  written = viewing.history.entries.size
+  newest = viewing.next_day - 1
 
   match chapter {
     :visits if viewing.latest is some(latest) => {
@@ -44,14 +44,14 @@ view Pages(chapter: Chapter) {
       <VisitLog of={latest} key={latest.day}/>
     }
     :meetings if viewing.latest is some(latest) => <MeetingLog of={latest} key={latest.day}/>
-    _ if written == 0 => <p class="blank">
+    _ if newest == 0 => <p class="blank">
       if viewing.latest is none {
         "These pages are blank. Watch a morning, and whoever comes will be written in."
       } else {
         "This page is written up at 8:00."
       }
     </p>
-    :visits | :meetings => <p class="blank">{viewing.no_replay_text(written)}</p>
+    :visits | :meetings => <p class="blank">{viewing.no_replay_text(newest)}</p>
     :favorites => <Regulars history={viewing.history}/>
     :mornings => <Mornings history={viewing.history}/>
   }

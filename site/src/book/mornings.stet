@@ -42,7 +42,7 @@ const columns = [
 ]
 
 pub view Mornings(history: Journal) {
-  live lines = List.filled_by(history.entries.size, i => Line(i + 1, history.entries[i]))
+  live lines = history.days().filter_map(day => history.entry(day).map(entry => Line(day, entry)))
   live table = data_table.table(@lines, line => "{line.day}", columns, default_sort: "-day")
 
   <div class="ribbons">

@@ -1,6 +1,7 @@
+import json
 import test_tabs { css, open_tab }
-import ../helpers { open_with, skip_morning }
-import ../rules/samples { kind_garden }
+import ../helpers { open_book, open_with, skip_morning }
+import ../rules/samples { book_with, kind_garden }
 
 with test_tabs
 
@@ -61,4 +62,16 @@ test "Restore takes its own row's garden, and a morning that it cuts short is st
   tab.click("Restore morning 2's garden")
   expect (tab.count(css(".feeder")), tab.count(css(".brush-pile"))) == (3, 0)
   expect tab.texts(css(".forecast b")) == ["Morning 5."]
+}
+
+test "a book with gaps lists and counts just its mornings, each under its own number" {
+  tab = open_book(json.encode(book_with([2, 5, 7])))
+  expect tab.texts(css(".forecast b")) == ["Morning 8."]
+  expect tab.texts(css(".profile.admiral dd"))[0] == "2 of 3"
+  tab.click("Mornings")
+  expect tab.texts(css("tbody td:nth-child(-n + 2)"))
+    == ["7", "Bitter cold", "5", "Hard frost, hawk", "2", "Mild"]
+  tab.click("Watch morning 5")
+  tab.type("Time", "720")
+  expect tab.texts(css(".score")) == ["1 of 12 have had breakfast"]
 }

@@ -22,7 +22,7 @@ view Card(bird: Bird, history: Journal) {
       <p class="unseen">"Hasn't been to a feeder yet."</p>
     } else {
       <dl>
-        <dt>"Breakfasts"</dt><dd>"{profile.breakfasts} of {history.entries.size}"</dd>
+        <dt>"Breakfasts"</dt><dd>"{profile.breakfasts} of {history.days().size}"</dd>
         <dt>"Visits"</dt><dd>{profile.visits.with_commas()}</dd>
         <dt>"Favorite seed"</dt><dd>{profile.favorite_seed?.label else "None yet"}</dd>
         <dt>"Favorite feeder"</dt><dd>{profile.favorite_style?.label else "None yet"}</dd>

@@ -123,13 +123,11 @@ test "it's hidden while a morning is watched, and open until it's closed or the 
 test "a year's book is compared on its last week" {
   set_time_limit(120s)
   filler = Entry(Morning(Garden {}, 1))
-  book = Journal {
-    entries: List.filled(358, filler)
-      + List.filled_by(7, i => Entry(Morning(Garden.first(), 359 + i))),
-  }
+  week = List.filled_by(7, i => Entry(Morning(Garden.first(), 359 + i)))
+  book = Journal { entries: (List.filled(358, filler) + week).map(entry => some(entry)) }
 
   tab = open_comparison(book, Garden.first())
-  fed = 84 - book.entries[358..].sum(entry => entry.hungry().size)
+  fed = 84 - week.sum(entry => entry.hungry().size)
   expect rows(tab, "trials", 1) == ["365", "364", "363", "362", "361", "360", "359"]
   expect total(tab) == "{fed} of 84 breakfasts with this garden. The book has {fed}."
   expect tab.count(css(".gain, .loss")) == 0

@@ -20,8 +20,11 @@ pub data Tally { bird: Bird, is_fed: Bool, helpings: List<Helping>, gave_way_to:
 // same. The first releases saved none.
 pub data Entry { garden: Garden, tallies: List<Tally>, checksum: u32? = none }
 
-// The first entry is for day 1.
-pub data Journal { entries: List<Entry> = [] }
+// The first entry is for day 1. A morning that's torn out leaves a gap, so that the later ones keep
+// their days. The book never ends in a gap.
+pub data Journal { entries: List<Entry?> = [] }
+  where entries.is_empty() or entries[entries.size - 1] is not none
+
 pub Journal is Json
 
 // What the book lists of a morning, but doesn't save.
@@ -121,12 +124,35 @@ pub fn read_saved(text: Str) -> Journal? {
   json.decode_strict<Journal>(text) catch _ { return none }
 }
 
-pub fn Journal.next_day(self) -> Int { @entries.size + 1 }
+pub fn Journal.entry(self, day: Int) -> read Entry? {
+  if 1 <= day <= @entries.size { @entries[day - 1] } else { none }
+}
+
+// The days of the mornings that are in the book, oldest first.
+pub fn Journal.days(self) -> List<Size> {
+  claim every day: Size { result.has(day) == (@entry(day) is not none) }
+  claim every at in 1..result.size { result[at - 1] < result[at] }
+
+  var found = List<Size>()
+  for index, entry in @entries {
+    if entry is not none { found.push(index + 1) }
+  }
+
+  found
+}
+
+pub fn Journal.next_day(self) -> Int {
+  // It's the one after the newest that remains, or morning 1 if none does.
+  claim result == 1 or @entry(result - 1) is not none
+  claim every day: Int { day < result or @entry(day) is none }
+
+  @entries.size + 1
+}
 
 // Returns false unless that's the next day, so no morning is counted twice or written over.
 pub fn Journal.write(edit self, day: Int, entry: Entry) -> Bool {
   claim result == (day == old @entries.size + 1)
-  claim @entries == if result { old @entries + [entry] } else { old @entries }
+  claim @entries == if result { old @entries + [some(entry)] } else { old @entries }
 
   if day != @next_day() { return false }
   @entries.push(entry)
@@ -143,17 +169,17 @@ fn Entry.records(self, played: Morning) -> Bool {
 // birds behave. Its visits would be ones that never happened.
 pub fn Journal.replay(self, day: Int) -> Morning? {
   claim if result is some(played) {
-    (saved, again) = (@entries[day - 1], Entry(played))
+    (saved, again) = (@entry(day), Entry(played))
     played.day == day and (saved == again or saved == Entry { ..again, checksum: none })
   }
 
   // A morning that this release wrote always comes back, just as it was watched.
-  claim if 1 <= day <= @entries.size {
-    watched = Morning(@entries[day - 1].garden, day)
-    if @entries[day - 1] == Entry(watched) { identical(result, some(watched)) }
+  claim if @entry(day) is some(saved) {
+    watched = Morning(saved.garden, day)
+    if saved == Entry(watched) { identical(result, some(watched)) }
   }
 
-  entry = try @entries.get(day - 1)
+  entry = try @entry(day)
   played = Morning(entry.garden, day)
   if entry.records(played) { played } else { none }
 }
@@ -169,7 +195,7 @@ pub data Profile {
 }
 
 pub fn Journal.profile(self, bird: Bird) -> Profile {
-  tallies = @entries.flat_map(entry => entry.tallies.filter(tally => tally.bird == bird))
+  tallies = @entries.flat_map(entry => entry?.tallies.filter(tally => tally.bird == bird) else [])
   helpings = tallies.flat_map(tally => tally.helpings)
   rivals = tallies.flat_map(tally => tally.gave_way_to)
   Profile {

@@ -1,4 +1,4 @@
-import ./samples { feeder, kind_garden, old_book }
+import ./samples { book_with, feeder, kind_garden, old_book }
 import ./spot { Spot }
 
 fn pips_morning(is_fed: Bool, helping: Helping, gave_way_to: [Bird]) -> Entry {
@@ -70,8 +70,8 @@ test "a morning that was saved with no checksum is never shown with different vi
 }
 
 test "a morning isn't replayed if it wouldn't give the totals that were saved" {
-  var kept = json.decode<Journal>(old_book)
-  edit entry = kept.entries[0]
+  kept = json.decode<Journal>(old_book)
+  var entry = copy kept.entry(1) else panic("the old book has a morning")
   match each(0..5) {
     0 => entry.tallies[0].helpings[0].seeds += 1
     1 => entry.tallies[11].helpings[0].visits += 1
@@ -80,7 +80,7 @@ test "a morning isn't replayed if it wouldn't give the totals that were saved" {
     else => entry.garden.feeders[0].seed = :peanuts
   }
 
-  expect kept.replay(1) is none
+  expect Journal { entries: [entry] }.replay(1) is none
 }
 
 test "a morning with the right totals isn't replayed if its visits were different" {
@@ -147,4 +147,23 @@ test "a profile is what the visits of its mornings add up to" (first: Garden, se
 // The first of the highest scores, unless they're all 0.
 fn highest(scores: [Int]) -> Int? {
   scores.find_where(score => score > 0 and scores.all(other => other <= score))
+}
+
+test "mornings keep their days on either side of a gap, after being saved" {
+  loaded = read_saved(json.encode(book_with([2, 5]))) else panic("the book can be read")
+  expect loaded.days() == [2, 5] and loaded.next_day() == 6
+  for day in 0..=6 {
+    expect loaded.replay(day)
+      == if day is 2 | 5 { some(Morning(Garden.first(), day)) } else { none }
+  }
+}
+
+test "a book with no gaps is saved as it always was" {
+  expect json.encode(book_with([1]))
+    == old_book.replace("\n", "").replace("]}]}]}", `]}],"checksum":487449920}]}`)
+}
+
+// The page never saves one, so it's a book whose newest morning was damaged.
+test "a text that ends in a gap still isn't a book" {
+  expect read_saved(each(`{"entries":[null]}`, old_book.replace("]}]}]}", "]}]},null]}"))) is none
 }

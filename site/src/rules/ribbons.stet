@@ -22,9 +22,19 @@ fn Ribbon.is_earned(self, entry: Entry, forecast: Forecast) -> Bool {
   }
 }
 
+spec fn Ribbon.is_earned_on(self, day: Int, history: Journal) -> Bool {
+  history.entry(day) is some(entry) and @is_earned(entry, weather.forecast(day))
+}
+
 pub fn Ribbon.day_won(self, history: Journal) -> Int? {
-  for index, entry in history.entries {
-    if @is_earned(entry, weather.forecast(index + 1)) { return index + 1 }
+  // It belongs to the earliest of the mornings that remain and that earned it, if any did.
+  claim if result is some(day) { @is_earned_on(day, history) }
+  claim every day: Size {
+    not @is_earned_on(day, history) or (result is some(won) and won <= day)
+  }
+
+  for index, kept in history.entries {
+    if kept is some(entry) and @is_earned(entry, weather.forecast(index + 1)) { return index + 1 }
   }
 
   none
@@ -40,7 +50,7 @@ pub fn won_by(played: Morning, history: Journal) -> List<Ribbon> {
   }
 
   // The morning that's in the book gets just the ribbons that the book gives its day.
-  claim if history.entries.get(played.day - 1) == Entry(played) {
+  claim if history.entry(played.day) == Entry(played) {
     every ribbon: Ribbon {
       result.has(ribbon) == (ribbon.day_won(history) == played.day)
     }

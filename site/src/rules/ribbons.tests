@@ -13,7 +13,7 @@ fn days_won(hungry: [Bird?]) -> List<Int?> {
     }),
   })
 
-  Ribbon.all.map(ribbon => ribbon.day_won(Journal { entries }))
+  Ribbon.all.map(ribbon => ribbon.day_won(Journal { entries: entries.map(it => some(it)) }))
 }
 
 test "one hungry bird costs every ribbon but Pip's, and that too if it's Pip" {

@@ -50,6 +50,18 @@ pub fn book_of(mornings: Size) -> Journal {
 
 // The same book, but with these mornings no longer replaying.
 pub fn spoiled(take book: Journal, days: [Int]) -> Journal {
-  for day in days { book.entries[day - 1].checksum = 0 }
+  for day in days {
+    if edit book.entries[day - 1] is some(entry) { entry.checksum = 0 }
+  }
+
   book
+}
+
+// A book of just these mornings, all in the first garden. The newest is given last.
+pub fn book_with(days: [Size]) -> Journal {
+  Journal {
+    entries: List.filled_by(days.last() else 0, i => {
+      if days.has(i + 1) { some(Entry(Morning(Garden.first(), i + 1))) } else { none }
+    }),
+  }
 }

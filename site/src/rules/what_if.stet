@@ -75,17 +75,18 @@ pub data PastMorning { day: Size, shares: Shares? }
 // The mornings that can be tried, newest first. They're apart from `compare`, so that a change to
 // the garden doesn't play them all again.
 pub fn past_week(history: Journal) -> List<PastMorning> {
-  claim result.size == min(history.entries.size, 7)
+  spec kept = history.days()
+  claim result.size == min(kept.size, 7)
   claim every age, past in result {
-    past.day == history.entries.size - age and match history.replay(past.day) {
+    past.day == kept[kept.size - 1 - age] and match history.replay(past.day) {
       some(real) => past.shares is some(shares) and shares.are_those_of(real)
       none => past.shares is none
     }
   }
 
-  newest = history.entries.size
-  List.filled_by(min(newest, week_length), age => {
-    day = newest - age
+  days = history.days()
+  List.filled_by(min(days.size, week_length), age => {
+    day = days[days.size - 1 - age]
     PastMorning { day, shares: history.replay(day).map(real => Shares(real)) }
   })
 }
@@ -110,7 +111,7 @@ pub fn compare(week: [PastMorning], layout: Garden) -> List<Trial> {
 // One trial in full, to be watched.
 pub type WhatIf { pub readonly played: Morning, pub readonly outcome: Outcome }
 
-// This is none for a morning that's still to come, or that no longer replays.
+// This is none for a morning that's still to come, that's torn out, or that no longer replays.
 pub fn play_out(history: Journal, day: Size, layout: Garden) -> WhatIf? {
   claim match history.replay(day) {
     some(real) => result is some(it)
@@ -124,7 +125,7 @@ pub fn play_out(history: Journal, day: Size, layout: Garden) -> WhatIf? {
   claim if day >= history.next_day() { result is none }
 
   // With that morning's own garden it's the real morning, so no gain or loss is ever just luck.
-  claim if result is some(it) and layout == history.entries[day - 1].garden {
+  claim if result is some(it) and history.entry(day)?.garden == layout {
     identical(history.replay(day), some(it.played)) and every bird: Bird {
       it.outcome.now.percent(bird) == it.outcome.then.percent(bird)
     }
@@ -138,7 +139,7 @@ pub fn play_out(history: Journal, day: Size, layout: Garden) -> WhatIf? {
 // Who is said to have been fed then is who the book has as fed.
 pub proof fn then_is_as_written(history: Journal, day: Size, then: Shares, bird: Bird) {
   require history.replay(day) is some(real) and then.are_those_of(real)
-  claim then.has_fed(bird) == history.entries[day - 1].has_fed(bird)
+  claim history.entry(day) is some(entry) and then.has_fed(bird) == entry.has_fed(bird)
 }
 
 // The mornings that count in the figures. There's at least one, so they have an average.

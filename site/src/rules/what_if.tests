@@ -1,5 +1,5 @@
 import ./journal { Entry }
-import ./samples { book_of, first_garden_with, kind_garden, spoiled }
+import ./samples { book_of, book_with, first_garden_with, kind_garden, spoiled }
 
 fn summary_of(history: Journal, layout: Garden) -> Summary {
   summarize(compare(past_week(history), layout)) else panic("a morning can be compared")
@@ -65,8 +65,8 @@ test "the figures are those of two books, one of which had the tried garden all 
   }
 
   expect summary.total() == Figure {
-    then: 24 - book.entries.sum(it => it.hungry().size),
-    now: 24 - other_book.entries.sum(it => it.hungry().size),
+    then: 24 - book.entries.filter_map(it => it).sum(it => it.hungry().size),
+    now: 24 - other_book.entries.filter_map(it => it).sum(it => it.hungry().size),
   }
 }
 
@@ -78,4 +78,11 @@ test "with its own garden, a what-if is the real morning, and no later one can b
   expect book.write(2, Entry(real))
   expect play_out(book, 2, layout)?.played == real
   expect play_out(book, 3, layout) is none
+}
+
+test "the past week reaches back over gaps, and a gap can't be tried" {
+  book = book_with([1, 2, 3, 4, 6, 7, 9, 10])
+  expect past_week(book).map(past => past.day) == [10, 9, 7, 6, 4, 3, 2]
+  expect past_week(book).all(past => past.shares is not none)
+  expect play_out(book, 5, kind_garden()) is none
 }

@@ -178,9 +178,10 @@ pub fn watch_again(day: Int) {
 }
 
 pub fn restore_garden(day: Int) {
+  layout = copy @history.entry(day)?.garden else return
   skip_to_end()
   back_to_arranging()
   plan.select(none)
-  plan.adopt(@history.entries[day - 1].garden)
+  plan.adopt(layout)
   Window.scroll_into_view("window")
 }
