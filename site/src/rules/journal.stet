@@ -27,6 +27,9 @@ pub data Journal { entries: List<Entry?> = [] }
 
 pub Journal is Json
 
+// One morning of the book. Its day alone wouldn't say which, since a torn-out day can come again.
+pub data Leaf { day: Size, entry: Entry }
+
 // What the book lists of a morning, but doesn't save.
 data Listing { visits: List<Visit>, meetings: List<Meeting>, seeds_left: List<Int> }
 Listing is Json
@@ -156,6 +159,33 @@ pub fn Journal.write(edit self, day: Int, entry: Entry) -> Bool {
 
   if day != @next_day() { return false }
   @entries.push(entry)
+  true
+}
+
+pub fn Journal.leaf(self, day: Size) -> Leaf? {
+  claim match result {
+    some(found) => found.day == day and @has(found)
+    none => @entry(day) is none
+  }
+
+  Leaf { day, entry: try @entry(day) }
+}
+
+pub fn Journal.has(self, leaf: Leaf) -> Bool { @entry(leaf.day) == leaf.entry }
+
+// Returns false if that very morning isn't in the book, as when another tab has torn it out.
+pub fn Journal.tear_out(edit self, leaf: Leaf) -> Bool {
+  claim result == (old @entry(leaf.day) == leaf.entry)
+  claim if result { @entry(leaf.day) is none } else { identical(self, old self) }
+
+  // No other morning is lost, changed or given a new number.
+  claim every day: Int { day == leaf.day or @entry(day) == old @entry(day) }
+
+  if not @has(leaf) { return false }
+  var kept = copy @entries
+  kept[leaf.day - 1] = none
+  kept.truncate((kept.find_last_where(entry => entry is not none) else -1) + 1)
+  @entries = kept
   true
 }
 

@@ -167,3 +167,23 @@ test "a book with no gaps is saved as it always was" {
 test "a text that ends in a gap still isn't a book" {
   expect read_saved(each(`{"entries":[null]}`, old_book.replace("]}]}]}", "]}]},null]}"))) is none
 }
+
+test "whatever is torn out, in any order, leaves the book of the other mornings" (torn: List<u8>) {
+  var kept = book_with([1, 2, 3, 4, 5]), days: List<Size> = [1, 2, 3, 4, 5]
+  for day in torn.map(it => it % 7) {
+    expect (kept.leaf(day) is not none) == days.has(day)
+    if kept.leaf(day) is some(leaf) { expect kept.tear_out(leaf) and not kept.tear_out(leaf) }
+    days.retain(other => other != day)
+    expect kept.days() == days and kept.next_day() == (days.last() else 0) + 1
+  }
+
+  expect read_saved(json.encode(kept)) == book_with(days)
+}
+
+test "a morning that has taken a torn-out one's day isn't mistaken for it" {
+  var kept = book_with([1, 2])
+  asked = kept.leaf(2) else panic("morning 2 is in the book")
+  other = Entry(Morning(kind_garden(), 2))
+  expect kept.tear_out(asked) and kept.write(2, other)
+  expect not kept.tear_out(asked) and kept.entry(2) == other
+}
