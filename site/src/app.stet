@@ -1,3 +1,4 @@
+import widgets/dialog
 import widgets/toasts
 import ./arrange/editor { Editor, Tools }
 import ./arrange/plan
@@ -42,6 +43,7 @@ view Page() {
     if comparing.is_shown { <Comparison class="comparison"/> }
     <Roster class="roster"/>
     <Book class="book"/>
+    <dialog.ConfirmDialog/>
     <toasts.ToastList/>
   </main>
 }

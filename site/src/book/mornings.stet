@@ -8,6 +8,7 @@ import ../rules/journal { Entry, Journal }
 import ../rules/ribbons { Ribbon }
 import ../rules/weather
 import ../watch/viewing
+import ./tearing
 
 data Line { day: Int, sky: Text, layout: Text, fed: Int, hungry: Text }
 pub Line is fields.Fields
@@ -38,7 +39,7 @@ const columns = [
   column("layout", "Garden", sortable: false, cell_class: "wrap"),
   column("fed", "Fed"),
   column("hungry", "Hungry", sortable: false, cell_class: "wrap"),
-  data_table.actions_column("Go back to it", width: 190),
+  data_table.actions_column("Go back to it, or tear it out", width: 280),
 ]
 
 pub view Mornings(history: Journal) {
@@ -66,6 +67,14 @@ pub view Mornings(history: Journal) {
           on.click={viewing.restore_garden(line.day)}
         >
           <Icon name={icons.history}/>"Restore"
+        </button>
+        <button
+          class="ghost small tear"
+          aria-label="Tear out morning {line.day}"
+          disabled={viewing.is_watching}
+          on.click={tearing.ask(line.day)}
+        >
+          <Icon name={icons.scissors}/>"Tear out"
         </button>
       } else {
         "{@table.cell_text(line, field)}"

@@ -4,7 +4,7 @@ import widgets/toasts
 import ../arrange/plan
 import ../rules/birds { Bird }
 import ../rules/clock { last_tick }
-import ../rules/journal { Entry, Journal }
+import ../rules/journal { Entry, Journal, Leaf }
 import ../rules/meetings
 import ../rules/morning { Morning }
 import ../rules/what_if { WhatIf }
@@ -108,6 +108,12 @@ fn write_up() {
     toasts.show("Another tab has already written morning {day} in the book.")
   }
 
+  check_unread_book()
+}
+
+pub fn tear_out(leaf: Leaf) {
+  _ = @saved.change(it => it.tear_out(leaf))
+  turn_to_last_day()
   check_unread_book()
 }
 

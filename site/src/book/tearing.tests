@@ -1,0 +1,184 @@
+import json
+import test_tabs { BrowserTab, css, open_tab }
+import ../helpers { fill_hopper, open_book, open_with, skip_morning, total }
+import ../rules/samples { book_of, book_with, first_garden_with, kind_garden, old_book, spoiled }
+
+with test_tabs
+
+fn open_the_eight() -> BrowserTab { open_book(json.encode(book_of(8))) }
+
+fn ask_about(tab: BrowserTab, day: Int) {
+  tab.click("Mornings")
+  tab.click("Tear out morning {day}")
+  expect tab.is_visible("Tear out morning {day}? This can't be undone.")
+}
+
+fn tear_out(tab: BrowserTab, day: Int) {
+  ask_about(tab, day)
+  tab.click("Tear it out")
+}
+
+fn heading(tab: BrowserTab) -> Text { tab.texts(css(".forecast b")).join("") }
+
+fn score(tab: BrowserTab) -> Text { tab.texts(css(".score")).join("") }
+
+fn listed(tab: BrowserTab) -> Text {
+  tab.click("Mornings")
+  tab.texts(css(".book tbody td:first-child")).join(" ")
+}
+
+fn compared(tab: BrowserTab) -> Text { tab.texts(css(".trials td:first-child")).join(" ") }
+
+fn chapter_heading(tab: BrowserTab, chapter: Str) -> Text {
+  tab.click(chapter)
+  tab.texts(css(".book h3")).join("")
+}
+
+// A bird's breakfasts and visits.
+fn favorites(tab: BrowserTab, bird: Str) -> List<Text> {
+  tab.click("Favorites")
+  tab.texts(css(".profile.{bird} dd"))[..2]
+}
+
+test "without the newest morning, all goes by the other seven, and the garden is left alone" {
+  tab = open_the_eight()
+  fill_hopper(tab, "Peanuts")
+  tab.click("What if?")
+  expect total(tab) == "29 of 84 breakfasts with this garden. The book has 16."
+  expect favorites(tab, "admiral") == ["7 of 8", "66"]
+
+  tear_out(tab, 8)
+  expect heading(tab) == "Morning 8." and score(tab) == "0 of 12 were fed on morning 7"
+  expect chapter_heading(tab, "Visits") == "73 visits on morning 7"
+  expect chapter_heading(tab, "Near meetings").ends_with("on morning 7")
+  expect favorites(tab, "admiral") == ["6 of 7", "58"]
+  expect compared(tab) == "7 6 5 4 3 2 1"
+  expect total(tab) == "30 of 84 breakfasts with this garden. The book has 15."
+
+  expect tab.stored(:local, "garden") == json.encode(first_garden_with(:peanuts))
+  tab.click("Undo")
+  expect tab.stored(:local, "garden") == json.encode(first_garden_with(:sunflower))
+  tab.reload()
+  expect listed(tab) == "7 6 5 4 3 2 1"
+}
+
+test "Keep it, Escape and a reload all leave the book as it was" {
+  tab = open_the_eight()
+  saved = tab.stored(:local, "journal")
+  for answer in ["keep", "escape", "reload"] {
+    ask_about(tab, 8)
+    expect tab.is_focused("Keep it")
+    match answer {
+      "keep" => tab.click("Keep it")
+      "escape" => tab.press("escape")
+      else => tab.reload()
+    }
+
+    expect not tab.is_visible("Tear it out")
+    expect tab.stored(:local, "journal") == saved and heading(tab) == "Morning 9."
+  }
+}
+
+test "a torn-out morning's day is played again in another garden" {
+  tab = open_the_eight()
+  tear_out(tab, 8)
+  fill_hopper(tab, "Peanuts")
+  tab.click("Watch the morning")
+  tab.click("Skip to 8:00")
+  expect heading(tab) == "Morning 8." and score(tab) == "5 of 12 have had breakfast"
+  expect tab.count(css(".toast")) == 0
+  tab.click("Arrange for tomorrow")
+  tab.click("What if?")
+  expect total(tab) == "29 of 84 breakfasts with this garden. The book has 17."
+}
+
+test "a torn-out morning's ribbons can be won again" {
+  tab = open_book(json.encode(book_of(2)))
+  tab.store(:local, "garden", json.encode(kind_garden()))
+  for is_first in [true, false] {
+    tab.click("Watch the morning")
+    tab.click("Skip to 8:00")
+    expect heading(tab) == "Morning 3."
+    expect tab.texts(css("aside .won b")) == ["The smallest regular", "Full house"]
+    if not is_first { break }
+
+    tab.click("Arrange for tomorrow")
+    tear_out(tab, 3)
+    expect tab.count(css(".won")) == 0 and favorites(tab, "pip")[0] == "0 of 2"
+    expect tab.texts(css(".advice"))
+      == ["Hungry on morning 2. Hopper A was 5.2 m from cover. Pile some brush right beside it."]
+  }
+}
+
+test "a ribbon passes to the earliest morning that remains and earned it" {
+  tab = open_with(kind_garden())
+  for _ in 0..5 { skip_morning(tab) }
+  for day in [1, 3] { tear_out(tab, day) }
+  expect tab.texts(css(".won small")) == [2, 2, 5].map(day => "Won on morning {day}.")
+  for day in [2, 5] { tear_out(tab, day) }
+  expect tab.texts(css(".won small")) == [4, 4].map(day => "Won on morning {day}.")
+}
+
+test "a book with every morning torn out is an ordinary blank one" {
+  tab = open_book(json.encode(book_of(2)))
+  tab.click("What if?")
+  for day in each([2, 1], [1, 2]) { tear_out(tab, day) }
+  for _ in 0..2 {
+    expect heading(tab) == "Morning 1." and tab.has_text(css(".blank"), "These pages are blank.")
+    expect tab.is_disabled("What if?") and tab.count(css(".comparison, .total, .unread-book")) == 0
+    expect score(tab) == "The regulars in pecking order"
+    tab.reload()
+  }
+}
+
+test "nothing can be torn out while anything is watched, even at 8:00" {
+  tab = open_the_eight()
+  tab.click("What if?")
+  tab.click("Mornings")
+  for (start, leave) in [
+    ("Watch the morning", "Arrange for tomorrow"),
+    ("Watch morning 3", "Arrange for tomorrow"),
+    ("Watch the what-if of morning 5", "Back to arranging"),
+  ] {
+    tab.click(start)
+    expect tab.is_disabled("Tear out morning 8") and tab.count(css(".tear:enabled")) == 0
+    tab.type("Time", "720")
+    expect tab.count(css(".tear:disabled")) == 9
+    tab.click(leave)
+    expect tab.count(css(".tear:enabled")) == 9
+  }
+}
+
+test "a morning that no longer replays can be torn out" {
+  tab = open_book(json.encode(spoiled(book_of(3), [3])))
+  tear_out(tab, 3)
+  expect heading(tab) == "Morning 3." and score(tab) == "3 of 12 were fed on morning 2"
+  expect chapter_heading(tab, "Visits") == "76 visits on morning 2"
+}
+
+test "a morning from the middle leaves the others as they were, after a reload too" {
+  tab = open_the_eight()
+  tear_out(tab, 5)
+  expect tab.stored(:local, "journal") == json.encode(book_with([1, 2, 3, 4, 6, 7, 8]))
+  for _ in 0..2 {
+    tab.click("What if?")
+    expect heading(tab) == "Morning 9." and score(tab) == "4 of 12 were fed on morning 8"
+    expect listed(tab) == "8 7 6 4 3 2 1" and compared(tab) == "8 7 6 4 3 2 1"
+    expect total(tab) == "18 of 84 breakfasts with this garden. The book has 18."
+    expect favorites(tab, "admiral")[0] == "6 of 7"
+    tab.reload()
+  }
+
+  // The next morning goes back past the gap.
+  for day in [7, 6, 8] { tear_out(tab, day) }
+  expect heading(tab) == "Morning 5." and score(tab) == "2 of 12 were fed on morning 4"
+}
+
+test "a morning from the first release can be torn out, or stay while a later one is" {
+  tab = open_book(old_book)
+  skip_morning(tab)
+  (torn, kept) = each((1, 2), (2, 1))
+  tear_out(tab, torn)
+  tab.reload()
+  expect listed(tab) == "{kept}" and score(tab).ends_with("were fed on morning {kept}")
+}
