@@ -1,6 +1,6 @@
 import json
 import test_tabs { BrowserTab, css, open_tab }
-import ../helpers { fill_hopper, open_book, open_with, skip_morning, total }
+import ../helpers { fill_hopper, open_book, open_with, paused_at, skip_morning, total }
 import ../rules/samples { book_of, book_with, first_garden_with, kind_garden, old_book, spoiled }
 
 with test_tabs
@@ -181,4 +181,43 @@ test "a morning from the first release can be torn out, or stay while a later on
   tear_out(tab, torn)
   tab.reload()
   expect listed(tab) == "{kept}" and score(tab).ends_with("were fed on morning {kept}")
+}
+
+test "another tab that's arranging follows, and plays on from there" {
+  (tab, other) = (open_the_eight(), open_tab("/"))
+  for day in [8, 7] { tear_out(tab, day) }
+  expect other.texts(css(".forecast")) == ["Morning 7. Bitter cold, -18 °C. Birds need 40% more."]
+  expect score(other) == "3 of 12 were fed on morning 6"
+  skip_morning(other)
+  expect listed(tab) == "7 6 5 4 3 2 1" and listed(other) == "7 6 5 4 3 2 1"
+  expect tab.count(css(".toast")) + other.count(css(".toast")) == 0
+}
+
+test "a morning that's under way in another tab is written, and doesn't bring a torn-out one back" {
+  (tab, other) = (open_the_eight(), paused_at(100))
+  tear_out(tab, 8)
+  expect heading(other) == "Morning 9." and other.texts(css(".time")) == ["7:08"]
+  other.click("Skip to 8:00")
+  expect other.count(css(".toast")) == 0 and heading(tab) == "Morning 10."
+  expect tab.stored(:local, "journal") == json.encode(book_with([1, 2, 3, 4, 5, 6, 7, 9]))
+}
+
+test "a morning that another tab has gone past doesn't fill the gap that's been torn for it" {
+  (tab, other) = (open_tab("/"), paused_at(100))
+  for _ in 0..2 { skip_morning(tab) }
+  tear_out(tab, 1)
+  other.click("Skip to 8:00")
+  expect other.is_visible(
+    "Another tab has already written a later morning, so morning 1 isn't kept."
+  )
+  expect tab.stored(:local, "journal") == json.encode(book_with([2]))
+}
+
+test "a tab that slept through the tearing plays the right morning next" {
+  tab = open_book(json.encode(book_of(3)))
+  tab.store(:local, "journal", json.encode(book_of(1)), is_heard: false)
+  tab.click("Watch the morning")
+  expect heading(tab) == "Morning 2." and tab.is_visible("Pause")
+  tab.click("Skip to 8:00")
+  expect tab.stored(:local, "journal") == json.encode(book_of(2))
 }

@@ -152,13 +152,15 @@ pub fn Journal.next_day(self) -> Int {
   @entries.size + 1
 }
 
-// Returns false unless that's the next day, so no morning is counted twice or written over.
+// Returns false unless it's later than every morning in the book, so none is counted twice or
+// written over. It's past the next day if another tab tore out the newest while it was played.
 pub fn Journal.write(edit self, day: Int, entry: Entry) -> Bool {
-  claim result == (day == old @entries.size + 1)
-  claim @entries == if result { old @entries + [some(entry)] } else { old @entries }
+  claim result == (day >= old @next_day())
+  claim if result { @entry(day) == entry } else { identical(self, old self) }
+  claim every other: Int { other == day or @entry(other) == old @entry(other) }
 
-  if day != @next_day() { return false }
-  @entries.push(entry)
+  if day < @next_day() { return false }
+  @entries += List<Entry?>.filled(day - @next_day(), none) + [some(entry)]
   true
 }
 

@@ -187,3 +187,10 @@ test "a morning that has taken a torn-out one's day isn't mistaken for it" {
   expect kept.tear_out(asked) and kept.write(2, other)
   expect not kept.tear_out(asked) and kept.entry(2) == other
 }
+
+test "a morning is only written after the newest, and leaves a gap for any day that it skips" {
+  day = each(0..7)
+  var kept = book_with([1, 3])
+  expect kept.write(day, Entry(Morning(Garden.first(), day))) == (day > 3)
+  expect kept == if day > 3 { book_with([1, 3, day]) } else { book_with([1, 3]) }
+}

@@ -69,7 +69,9 @@ task play {
 }
 
 pub fn start_morning() {
-  check_unread_book()  // A tab that was asleep may have missed a write.
+  // A tab that was asleep may have missed a write.
+  @saved.read_again()
+  check_unread_book()
   plan.select(none)
   @latest = Morning(plan.arrangement, @next_day)
   (@moment, @seen) = (0.0, 0)
@@ -105,7 +107,13 @@ fn write_up() {
   played = @latest else return
   (day, entry) = (played.day, Entry(played))
   if not @saved.change(it => it.write(day, entry)) {
-    toasts.show("Another tab has already written morning {day} in the book.")
+    toasts.show(
+      if @history.entry(day) is none {
+        "Another tab has already written a later morning, so morning {day} isn't kept."
+      } else {
+        "Another tab has already written morning {day} in the book."
+      }
+    )
   }
 
   check_unread_book()
