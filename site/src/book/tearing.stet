@@ -3,11 +3,22 @@ import widgets/dialog
 import ../rules/journal { Leaf }
 import ../watch/viewing
 
+var asked: Leaf? = none
+
 pub action ask(day: Size) {
   skip if running
 
   leaf = viewing.history.leaf(day) else return
+  @asked = leaf
   if await confirm(leaf) { viewing.tear_out(leaf) }
+}
+
+// Another tab has got there first, and the question mustn't be taken for one about a new morning.
+task withdraw {
+  run while ask.running and @asked is some(leaf) and not viewing.history.has(leaf)
+
+  viewing.say_gone(leaf)
+  ask.stop()
 }
 
 pub fn confirm(leaf: Leaf) -> Bool {

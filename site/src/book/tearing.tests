@@ -1,6 +1,8 @@
 import json
 import test_tabs { BrowserTab, css, open_tab }
 import ../helpers { fill_hopper, open_book, open_with, paused_at, skip_morning, total }
+import ../rules/journal { Entry }
+import ../rules/morning { Morning }
 import ../rules/samples { book_of, book_with, first_garden_with, kind_garden, old_book, spoiled }
 
 with test_tabs
@@ -220,4 +222,87 @@ test "a tab that slept through the tearing plays the right morning next" {
   expect heading(tab) == "Morning 2." and tab.is_visible("Pause")
   tab.click("Skip to 8:00")
   expect tab.stored(:local, "journal") == json.encode(book_of(2))
+}
+
+fn says_gone(tab: BrowserTab, day: Int) -> Bool {
+  tab.count(css(".toast")) == 1 and tab.is_visible("Morning {day} was torn out in another tab.")
+}
+
+test "a question is withdrawn when another tab tears out its morning, and only then" {
+  (tab, other) = (open_book(json.encode(book_of(3))), open_tab("/"))
+  ask_about(tab, 3)
+  tear_out(other, 1)
+  expect tab.is_visible("Tear it out") and tab.count(css(".toast")) == 0
+  tear_out(other, 3)
+  expect not tab.is_visible("Tear it out") and says_gone(tab, 3)
+
+  // The new morning 3 can be asked about in its turn.
+  skip_morning(other)
+  expect listed(tab) == "3 2"
+  tear_out(tab, 3)
+  expect listed(other) == "2"
+}
+
+test "the answer is about the morning that was asked about, whatever another tab does meanwhile" {
+  (tab, other) = (open_book(json.encode(book_of(3))), open_tab("/"))
+  ask_about(tab, 3)
+  tear_out(other, 1)
+  skip_morning(other)
+  tab.click("Tear it out")
+  expect tab.stored(:local, "journal") == json.encode(book_with([2, 4]))
+}
+
+test "a tab that slept with its question open doesn't tear out a new morning of that number" {
+  tab = open_book(json.encode(book_of(2)))
+  ask_about(tab, 2)
+  var changed = book_of(1)
+  if each(true, false) { expect changed.write(2, Entry(Morning(kind_garden(), 2))) }
+  tab.store(:local, "journal", json.encode(changed), is_heard: false)
+  tab.click("Tear it out")
+  expect tab.stored(:local, "journal") == json.encode(changed)
+  expect says_gone(tab, 2)
+  expect score(tab)
+    == if changed.next_day() == 3 {
+      "12 of 12 were fed on morning 2"
+    } else {
+      "3 of 12 were fed on morning 1"
+    }
+}
+
+test "a tab stops watching a morning that another tears out, but no other morning" {
+  tab = open_book(json.encode(book_of(2)))
+  way = each("just played", "again", "visit", "what-if")
+  if way != "just played" { skip_morning(tab) }
+  match way {
+    "just played" => for control in ["Watch the morning", "Skip to 8:00"] { tab.click(control) }
+    "again" => for control in ["Mornings", "Watch morning 3"] { tab.click(control) }
+    "visit" => for control in ["Visits", css("tbody tr:first-child button")] { tab.click(control) }
+    else => for control in ["What if?", "Watch the what-if of morning 3"] { tab.click(control) }
+  }
+
+  other = open_tab("/")
+  tear_out(other, 1)
+  expect heading(tab).lower_ascii().ends_with("morning 3.")
+    and not tab.is_visible("Watch the morning")
+  tear_out(other, 3)
+  expect tab.is_visible("Watch the morning") and says_gone(tab, 3)
+  expect score(tab) == "3 of 12 were fed on morning 2"
+  expect chapter_heading(tab, "Visits") == "76 visits on morning 2"
+  expect tab.stored(:local, "journal") == json.encode(book_with([2]))
+}
+
+test "a line that's out of date in a tab that slept never shows its torn-out morning" {
+  tab = open_book(json.encode(book_of(2)))
+  for control in ["Watch the morning", "Pause", "Mornings"] { tab.click(control) }
+  tab.store(:local, "journal", json.encode(book_of(1)), is_heard: false)
+  tab.click(each("Watch morning 2", "Restore morning 2's garden"))
+  expect tab.is_visible("Watch the morning") and heading(tab) == "Morning 4."
+  expect tab.stored(:local, "journal") == json.encode(book_with([1, 3]))
+}
+
+test "if the tearing can't be saved, the page says so" {
+  tab = open_book(json.encode(book_of(2)))
+  tab.set_storage_full(true)
+  tear_out(tab, 2)
+  expect listed(tab) == "1" and tab.is_visible("Your changes couldn't be saved on this device.")
 }

@@ -36,6 +36,10 @@ pub var latest: Morning? = @saved.value.replay(@saved.value.entries.size)
 // A what-if is watched in front of `latest`, which stays finished behind it.
 pub var imagined: WhatIf? = none
 
+// While watching, the book's leaf for that morning, or for the one that a what-if is set against. A
+// morning that hasn't been written has none.
+var source: Leaf? = none
+
 pub live shown = if @imagined is some(it) { some(it.played) } else { @latest }
 pub var is_watching = false
 pub var is_playing = false
@@ -68,13 +72,20 @@ task play {
   }
 }
 
+task leave_torn_out_morning {
+  run while @is_watching and @source is some(leaf) and not @history.has(leaf)
+
+  say_gone(leaf)
+  back_to_arranging()
+}
+
 pub fn start_morning() {
   // A tab that was asleep may have missed a write.
   @saved.read_again()
   check_unread_book()
   plan.select(none)
   @latest = Morning(plan.arrangement, @next_day)
-  (@moment, @seen) = (0.0, 0)
+  (@source, @moment, @seen) = (none, 0.0, 0)
   (@is_watching, @is_playing) = (true, true)
 }
 
@@ -82,7 +93,7 @@ pub fn start_what_if(day: Size) {
   @imagined =
     what_if.play_out(@history, day, plan.settled) else return toasts.show(no_replay_text(day))
   plan.select(none)
-  @moment = 0.0
+  (@source, @moment) = (@history.leaf(day), 0.0)
   (@is_watching, @is_playing) = (true, true)
   Window.scroll_into_view("window")
 }
@@ -106,7 +117,9 @@ pub fn skip_to_end() { seek(F64(last_tick)) }
 fn write_up() {
   played = @latest else return
   (day, entry) = (played.day, Entry(played))
-  if not @saved.change(it => it.write(day, entry)) {
+  if @saved.change(it => it.write(day, entry)) {
+    @source = Leaf { day, entry }
+  } else {
     toasts.show(
       if @history.entry(day) is none {
         "Another tab has already written a later morning, so morning {day} isn't kept."
@@ -120,10 +133,12 @@ fn write_up() {
 }
 
 pub fn tear_out(leaf: Leaf) {
-  _ = @saved.change(it => it.tear_out(leaf))
+  if not @saved.change(it => it.tear_out(leaf)) { say_gone(leaf) }
   turn_to_last_day()
   check_unread_book()
 }
+
+pub fn say_gone(leaf: Leaf) { toasts.show("Morning {leaf.day} was torn out in another tab.") }
 
 // A tab that has a good book goes on with it, whatever has been saved since.
 fn check_unread_book() {
@@ -176,6 +191,7 @@ pub fn follow(bird: Bird) {
 // Winds back to just before something in the book, so that it's seen to happen.
 pub fn replay(bird: Bird, at: Int) {
   end_what_if()
+  if not @is_watching { @source = @history.leaf(@next_day - 1) }
   follow(bird)
   seek(F64(at - 8))
   (@is_watching, @is_playing, @speed) = (true, true, Speed.gentle)
@@ -186,9 +202,11 @@ pub fn replay(bird: Bird, at: Int) {
 pub fn watch_again(day: Int) {
   end_what_if()
   played = @history.replay(day) else return toasts.show(no_replay_text(day))
+  leaf = @history.leaf(day)  // Writing up may bring word that another tab has torn it out.
   skip_to_end()
   turn_to(played)
   replay(@followed, 0)
+  @source = leaf
 }
 
 pub fn restore_garden(day: Int) {
