@@ -73,19 +73,22 @@ view GardenWindow() {
     } else {
       <div class="glass"><BeforeDawn/></div>
       <div class="sill">
-        <button
-          class="primary start"
-          autofocus={viewing.latest is not none}
-          on.click={viewing.start_morning()}
-        >
-          "Watch the morning"
-        </button>
+        <Start/>
         <Tools/>
         <Toggle class="toggle"/>
         if comparing.is_shown { <Total class="total"/> }
       </div>
     }
   </div>
+}
+
+// It only takes the focus as it appears, so tearing out a morning doesn't pull that from the book.
+view Start() {
+  var follows_a_morning = viewing.latest is not none
+
+  <button class="primary start" autofocus={@follows_a_morning} on.click={viewing.start_morning()}>
+    "Watch the morning"
+  </button>
 }
 
 view Notes() {

@@ -248,3 +248,27 @@ test "on a laptop, the total stays on the screen while a seed is chosen" {
   expect total(laptop.tab) == "17 of 84 breakfasts with this garden. The book has 16."
   for target in [picture(), css(".total"), css(".picker")] { expect laptop.shows(target) }
 }
+
+test "Tear out, its question and both answers fit the screen, either way up" {
+  set_time_limit(240s)
+  phone = Phone(390, 800, has_touch: each(true, false))
+  phone.tab.store(:local, "journal", json.encode(book_of(8)))
+  phone.tab.click("Mornings")
+  question = "Tear out morning 8? This can't be undone."
+  for (width, height) in [
+    (390, 800), (360, 640), (667, 375), (769, 375), (932, 430), (800, 1000), (1280, 720),
+  ] {
+    resized = phone.resize(width, height)
+    phone.tab.click("Tear out morning 8")
+    for target in [css("dialog h2", text: question), "Tear it out", "Keep it"] {
+      expect resized.shows(target)
+    }
+
+    expect not phone.tab.overflows_horizontally(css("html, dialog, .book, .book :has(> table)"))
+    phone.tab.click("Keep it")
+    expect encloses(
+      phone.tab.bounding_box(css(".book")),
+      phone.tab.bounding_box("Tear out morning 8"),
+    )
+  }
+}

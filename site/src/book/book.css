@@ -7,8 +7,8 @@ h2 { font-size: 1.8rem; font-style: italic; font-weight: normal; }
   section { padding-inline: 0.7rem; border-left-width: 6px; }
 }
 
-/* Above 48rem a table has columns and not cards, and on a sideways phone they have to close up. */
-@media (48rem < width <= 62rem) and (min-aspect-ratio: 3/2) {
+/* Above 48rem a table has columns and not cards, and on a sideways phone or a tablet they have to close up. */
+@media (48rem < width <= 62rem) {
   section :global(:is(th, td)) { padding-inline: 0.4rem; font-size: 0.875rem; }
   section :global(td:not(:has(button))) { min-width: 0; white-space: normal; }
 }

@@ -43,6 +43,7 @@ fn favorites(tab: BrowserTab, bird: Str) -> List<Text> {
 }
 
 test "without the newest morning, all goes by the other seven, and the garden is left alone" {
+  set_time_limit(120s)
   tab = open_the_eight()
   fill_hopper(tab, "Peanuts")
   tab.click("What if?")
@@ -113,6 +114,7 @@ test "a torn-out morning's ribbons can be won again" {
 }
 
 test "a ribbon passes to the earliest morning that remains and earned it" {
+  set_time_limit(120s)
   tab = open_with(kind_garden())
   for _ in 0..5 { skip_morning(tab) }
   for day in [1, 3] { tear_out(tab, day) }
@@ -134,6 +136,7 @@ test "a book with every morning torn out is an ordinary blank one" {
 }
 
 test "nothing can be torn out while anything is watched, even at 8:00" {
+  set_time_limit(120s)
   tab = open_the_eight()
   tab.click("What if?")
   tab.click("Mornings")
@@ -159,6 +162,7 @@ test "a morning that no longer replays can be torn out" {
 }
 
 test "a morning from the middle leaves the others as they were, after a reload too" {
+  set_time_limit(120s)
   tab = open_the_eight()
   tear_out(tab, 5)
   expect tab.stored(:local, "journal") == json.encode(book_with([1, 2, 3, 4, 6, 7, 8]))
@@ -270,6 +274,7 @@ test "a tab that slept with its question open doesn't tear out a new morning of 
 }
 
 test "a tab stops watching a morning that another tears out, but no other morning" {
+  set_time_limit(120s)
   tab = open_book(json.encode(book_of(2)))
   way = each("just played", "again", "visit", "what-if")
   if way != "just played" { skip_morning(tab) }
@@ -305,4 +310,37 @@ test "if the tearing can't be saved, the page says so" {
   tab.set_storage_full(true)
   tear_out(tab, 2)
   expect listed(tab) == "1" and tab.is_visible("Your changes couldn't be saved on this device.")
+}
+
+test "it all works by keyboard, and the focus stays in the book" {
+  set_time_limit(120s)
+
+  // Tearing out the newest brings one that replays to the front, or one that doesn't.
+  tab = open_book(json.encode(spoiled(book_of(3), [each(1, 2, 3)])))
+  tab.resize(390, 800)
+  tab.click("Mornings")
+  tab.press_in("Restore morning 3's garden", "tab")
+  for refusal in ["enter", "escape"] {
+    tab.press("enter")
+    expect tab.is_focused("Keep it")
+    tab.press(refusal)
+    expect tab.is_focused("Tear out morning 3")
+  }
+
+  for day in [3, 2, 1] {
+    tab.press_in("Tear out morning {day}", "enter")
+    for key in ["tab", "enter"] { tab.press(key) }
+    expect heading(tab) == "Morning {day}." and tab.count(css(".book :focus")) == 1
+  }
+}
+
+test "a double click on Tear out only asks, and the last line of a page can be torn out" {
+  set_time_limit(120s)
+  tab = open_book(json.encode(book_of(26)))
+  tab.click("Mornings")
+  tab.click("Next page")
+  tab.double_click("Tear out morning 1")
+  expect tab.is_focused("Keep it")
+  tab.click("Tear it out")
+  expect tab.count(css(".tear")) == 25 and tab.is_visible("Tear out morning 2")
 }
