@@ -3,6 +3,7 @@ import widgets/toasts
 import ./arrange/editor { Editor, Tools }
 import ./arrange/plan
 import ./book/book { Book }
+import ./book/tearing
 import ./book/unread { UnreadBook }
 import ./book/verdict { Advice, RibbonsWon, Verdict }
 import ./compare/changes { AgainstReal }
@@ -12,11 +13,16 @@ import ./field_guide { Habits, Nameplate }
 import ./outside { BeforeDawn, DuringMorning }
 import ./roster { Roster }
 import ./rules/clock { last_tick }
+import ./rules/journal { Journal }
 import ./rules/weather
 import ./watch/controls { Controls }
 import ./watch/mind { Mind }
 import ./watch/news { News }
 import ./watch/viewing
+
+// A morning only leaves the book on a yes, and it's the one that was asked about.
+claim before viewing.tear_out(leaf) { tearing.confirm(leaf) returned true }
+claim never uses Journal.tear_out except [viewing.tear_out]
 
 view Page() {
   <main

@@ -22,6 +22,8 @@ task withdraw {
 }
 
 pub fn confirm(leaf: Leaf) -> Bool {
+  claim if succeeds and result { dialog.confirm returned true }
+
   await dialog.confirm(
     "Tear out morning {leaf.day}? This can't be undone.",
     accept: "Tear it out",

@@ -138,7 +138,9 @@ pub fn tear_out(leaf: Leaf) {
   check_unread_book()
 }
 
-pub fn say_gone(leaf: Leaf) { toasts.show("Morning {leaf.day} was torn out in another tab.") }
+pub fn say_gone(leaf: Leaf) {
+  toasts.show("Morning {leaf.day} was torn out in another tab.")
+}
 
 // A tab that has a good book goes on with it, whatever has been saved since.
 fn check_unread_book() {
