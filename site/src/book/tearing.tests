@@ -1,7 +1,7 @@
 import json
 import test_tabs { BrowserTab, css, open_tab }
 import ../helpers { fill_hopper, open_book, open_with, paused_at, skip_morning, total }
-import ../rules/journal { Entry }
+import ../rules/journal { Entry, Journal }
 import ../rules/morning { Morning }
 import ../rules/samples { book_of, book_with, first_garden_with, kind_garden, old_book, spoiled }
 
@@ -343,4 +343,15 @@ test "a double click on Tear out only asks, and the last line of a page can be t
   expect tab.is_focused("Keep it")
   tab.click("Tear it out")
   expect tab.count(css(".tear")) == 25 and tab.is_visible("Tear out morning 2")
+}
+
+test "mornings are torn out of a year's book, with the comparison open" {
+  set_time_limit(120s)
+  (filler, last_days) = (book_of(1).entry(1), book_with(List.filled_by(9, i => 357 + i)))
+  book = Journal { entries: List.filled(356, filler) + last_days.entries[356..] }
+  tab = open_book(json.encode(book))
+  tab.click("What if?")
+  for day in [362, 365] { tear_out(tab, day) }
+  expect compared(tab) == "364 363 361 360 359 358 357" and heading(tab) == "Morning 365."
+  expect favorites(tab, "pip")[0] == "0 of 363"
 }

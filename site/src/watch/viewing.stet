@@ -212,7 +212,7 @@ pub fn watch_again(day: Int) {
 }
 
 pub fn restore_garden(day: Int) {
-  layout = copy @history.entry(day)?.garden else return
+  layout = copy @history.entry(day)?.garden else panic("only a morning in the book has Restore")
   skip_to_end()
   back_to_arranging()
   plan.select(none)
