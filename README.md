@@ -39,7 +39,12 @@ A morning is worked out in ticks of five seconds, and leaves a *film* of who sat
 **The book lists only visits that happened.**
 - *Proved:* For every recorded visit, the film shows that bird on that perch for all of that time. No time on a perch is left out or counted twice, and every visit is over by 8:00. The list for a moment has just the visits that are over. The totals that are saved are each bird's own visits and seeds at each feeder, and whether it was fed. No morning is written twice. A morning that this release wrote always replays just as it was first played. The ribbons that are picked for a verdict are only for birds that its own morning fed.
 - *Checked on every replay:* The morning gives the totals and the checksum that were saved. If not, it isn't shown. See [Old mornings](#old-mornings).
-- *Only tested:* How a visit ended, the near meetings, and which day won each ribbon. Adding up the mornings for a bird's favorites, though picking the highest is proved. Saving and loading, and that the page's rows are those of the right morning.
+- *Only tested:* How a visit ended, the near meetings, and what earns each ribbon. Adding up the mornings for a bird's favorites, though picking the highest is proved. Saving and loading, and that the page's rows are those of the right morning.
+
+**A morning only leaves the book when you say so, and then it counts nowhere.**
+- *Proved:* The page only tears out a morning after a yes to the question that was opened for it. It goes just when the book still has that morning, the same in every detail. Its entry is then gone, so it can't be replayed, compared or given a ribbon. Neither tearing out nor writing loses, changes or renumbers any other morning. The next morning is the one after the newest that remains. Of the mornings that remain and earned a ribbon, it belongs to the earliest.
+- *Only tested:* That each line asks about its own morning, in the right words, and can't while anything is watched. That the favorites and all else on the page go by what remains, in other tabs and after a reload. That the page changes the saved book in no other way, and that older books open as they did.
+- *Only measured:* With a year's book and What if? open, in Chromium on a desktop machine, it takes under half a second.
 
 **Advice is about something real, and can be followed.**
 - *Proved:* Giving advice never panics, for any bird on any morning. An obstacle is found just for the birds that went hungry. If it's that nothing suited, the bird could eat from no feeder. If it's the open ground, the bird could eat from one, and if it's that the seed ran out, one of those ended empty. Only a bully is blamed for bullying, and the hawk only on a morning that had one.
@@ -47,7 +52,7 @@ A morning is worked out in ticks of five seconds, and leaves a *film* of who sat
 - *Only tested:* Which obstacle cost a bird the most, and so which advice it gets. That it really was crowded out, slowed by its seed, or kept away by that bully. The words, and that they're about the right feeder and morning. That there is a quicker seed, or food that the bully can't use, when the advice says to find one.
 
 **A what-if is just what would have happened.**
-- *Proved:* The mornings that are compared are the book's last seven, or all if there are fewer, newest first. One has figures, and can be played out, just when it still replays, so no morning that's still to come can be. A what-if is that day's morning, worked out as a real one is, with the garden that it's given. With the morning's own garden it's the real morning in every detail, and no bird's share changes.
+- *Proved:* The mornings that are compared are the last seven that are in the book, or all if there are fewer, newest first. One has figures, and can be played out, just when it still replays, so no morning that's still to come can be. A what-if is that day's morning, worked out as a real one is, with the garden that it's given. With the morning's own garden it's the real morning in every detail, and no bird's share changes.
 - *Proved, of the figures:* "Then" is each bird's share on the real morning, and those fed then are the ones that the book has as fed. Gainers and losers are just the birds whose breakfast changes, in pecking order, and they account for the whole difference. The total, each bird's breakfasts and its average share, rounded down, are over just the mornings that replay.
 - *Only tested:* That the page tries the garden as it stands, follows each change, and shows each figure in its place.
 - *Only measured:* With a year's book, in Chromium on a desktop machine, opening it takes about 0.3 s and following a change under 0.1 s.
@@ -63,7 +68,7 @@ A morning is worked out in ticks of five seconds, and leaves a *film* of who sat
 
 - They cover every garden and day, and it's proved that working out a morning never panics. That working out its totals, near meetings and checksum never panics is only tested, on generated gardens.
 - They take as given the tables of birds, seeds, feeders and weather, and the formulas for Food and fear. Tests pin the checksums of 22 mornings, so a new number that changes one of those is noticed.
-- They don't reach the page. All that it draws, and its controls, are only tested. So is the fact that one garden can feed all twelve on each day of the first week.
+- Apart from asking before a morning is torn out, they don't reach the page. All that it draws, and its controls, are only tested. So is the fact that one garden can feed all twelve on each day of the first week.
 
 ## Old mornings
 
@@ -124,9 +129,11 @@ Every line of Mornings has Tear out, even one that no longer replays. It's disab
 
 **In another tab:**
 - One that's arranging follows without a reload.
-- If it's asking about that same morning, its question is withdrawn, with a notice. An answer never tears out a different morning that has taken the number since.
+- If it's asking about that same morning, its question is withdrawn, with a notice. An answer never tears out a different morning that has taken the number since. If the tab slept through it all, a new morning with the same number and garden counts as the same one, since nothing in the book tells them apart.
 - If it's watching that morning, or a what-if of it, it goes back to arranging, with a notice. Anything else that it's watching goes on.
 - A new morning that's under way keeps its number, and is written at 8:00, even if that leaves a gap before it. If the book has a later morning by then, it's dropped with a notice.
+
+**What's saved.** A gap is a `null` in the book's list, and a book with no gaps is saved as it always was. A release from before Tear out can't read a book with a gap, and a tab that's still running one may save its own book over it, so reload such tabs. If the browser can't save at all, the page says so, and the morning is back after a reload.
 
 ## Labels
 
@@ -156,8 +163,8 @@ The layout is tested at 15 sizes, and the swipe at four. The same layout is used
 
 In site/src, rules/ has the simulation and its claims, with no vars or views. The rest of the claims about advice are in book/hints.stet. art/ has the pictures, and arrange/, watch/, book/ and compare/ have the four things that one does.
 
-It uses Stet's look, icons, tabs, toasts, data_table and undo. It leaves out:
+It uses Stet's look, icons, tabs, toasts, dialog, data_table and undo. It leaves out:
 - sortable, which orders a list, where these pieces stand anywhere on a lawn
 - zoomable, whose dragging and arrow keys would compete with moving a feeder
 - shortcuts, since the only keys belong to the piece that has the focus
-- tooltips and dialog, since the notes beside the window say all there is, and Undo takes the place of asking first
+- tooltips, since the notes beside the window say all there is
