@@ -18,41 +18,43 @@ The page is HTML and SVG, written in Stet, whose pages are experimental. It has 
 
 ## The rules that it keeps
 
-A morning is worked out in ticks of five seconds, and leaves a *film* of who sat where at each tick.
+A morning is worked out in ticks of five seconds, and leaves a *film* of who sat where at each tick. The proofs are about those workings. Nearly all that the page does with them is only tested, as [Where the proofs stop](#where-the-proofs-stop) explains.
 
 **Each perch holds one bird.**
 - *Proved:* No two birds share a perch at any tick, and no two recorded visits overlap on one. A bird only sits on a perch that exists, at a feeder that it can eat from. The birds that the page is given to draw are on just the perches that the film has them on.
 - *Only tested:* Where they're drawn.
 
 **Every seed taken is deducted from its feeder.**
-- *Proved:* Feeders are full at dawn. What's missing from one is exactly what its visits took, and it never goes below empty. A bird that has settled gets a seed when it asks, if there is one. At every tick, a bird's breakfast is just the seeds that it has taken, and it counts as fed just when they meet its appetite in that weather.
-- *Only tested:* The counts of seeds left that the page shows. Birds eat no faster than their beaks allow.
+- *Proved:* Feeders are full at dawn. What's missing from one is exactly what its visits took, and it never goes below empty. A bird that has settled on a perch is never refused a seed while its feeder has one. At every tick, a bird's breakfast is just the seeds that it has taken, and it counts as fed just when they meet its appetite in that weather.
+- *Only tested:* The counts of seeds left that the page shows. When a bird takes its next seed, and that it's no sooner than its beak allows.
 
 **A bird chooses by its own hunger, handling time and exposure.**
-- *Proved:* Its hunger comes from the time and from what it has eaten itself, its handling time from its beak and that feeder's seed, and its exposure from the nearest cover. The worst bully nearby adds to its fear. Until 7:57:30, a bird that has rested sets out just when no hawk is overhead, it's peckish or a bully, and food outweighs fear at a feeder that has seed and a perch for it. It makes for the best such feeder. More hunger, a quicker seed or nearer cover never makes a feeder less appealing. From 7:54, a bird that has had nothing won't stay in cover if there's seed and a perch for it within 4 m of cover, with no bully or hawk about.
+- *Proved, of what it weighs:* Its hunger comes from the time and from what it has eaten itself. Its handling time comes from its beak and that feeder's seed. Its exposure is the distance to the nearest cover, which counts double for 15 minutes after a hawk appears. The worst bully nearby adds to its fear. More hunger or nearer cover never makes a feeder less appealing. Nor does a quicker seed, if it's just as nourishing.
+- *Proved, of when it goes:* A bird leaves cover only once it has rested, and never from 7:57:30. A rested bird goes just when no hawk is overhead, it's peckish or a bully, and food outweighs fear at a feeder that has seed and a perch for it. It makes for the best such feeder. From 7:54 until 7:57:30, a rested bird that has had nothing always goes if there's seed and a perch for it within 4 m of cover, with no bully or hawk about.
 - *Only tested:* How long a bird rests, flies and stays, and why it leaves or turns back.
 
 **Rank decides who yields a perch.**
-- *Proved:* A bird can land on a taken perch just when it outranks the sitter, and it never moves any other bird. If a taken perch is picked for it, that's the lowest rank's at that feeder, and either none is free or the bird is a bully.
-- *Only tested:* It lands on the perch that was picked. A bully prefers a taken perch. Who flees from a bully nearby.
+- *Proved:* A bird can land on a taken perch just when it outranks the sitter, and it never moves any other bird. It only picks a taken perch if none is free at that feeder, or if it's a bully, and then it picks the lowest rank's.
+- *Only tested:* It lands on the perch that it picked. A bully prefers a taken perch. Who flees from a bully nearby.
 
 **The book lists only visits that happened.**
-- *Proved:* For every recorded visit, the film shows that bird on that perch for all of that time. No time on a perch is left out or counted twice, and every visit is over by 8:00. The list for a moment has just the visits that are over. The totals that are saved are each bird's own visits and seeds at each feeder, and whether it was fed. No morning is written twice. A morning that this release wrote always replays just as it was first played. The ribbons that are picked for a verdict are only for birds that its own morning fed.
+- *Proved:* For every recorded visit, the film shows that bird on that perch for all of that time. No time on a perch is left out or counted twice, and every visit is over by 8:00. Part of the way through a morning, just the visits that are over are listed.
+- *Proved, of what the book keeps:* Its totals are each bird's own visits and seeds at each feeder, and whether it was fed. A morning is never written over another. One that this release wrote always replays just as it was first played. A verdict never has a ribbon for feeding a bird that its morning left hungry.
 - *Checked on every replay:* The morning gives the totals and the checksum that were saved. If not, it isn't shown. See [Old mornings](#old-mornings).
-- *Only tested:* How a visit ended, the near meetings, and what earns each ribbon. Adding up the mornings for a bird's favorites, though picking the highest is proved. Saving and loading, and that the page's rows are those of the right morning.
+- *Only tested:* How a visit ended, the near meetings, and what earns each ribbon. Adding up the mornings for a bird's favorites, though picking the highest is proved. That the page's rows are those of the right morning.
 
 **A morning only leaves the book when you say so, and then it counts nowhere.**
-- *Proved:* The page only tears out a morning after a yes to the question that was opened for it. It goes just when the book still has that morning, the same in every detail. Its entry is then gone, so it can't be replayed, compared or given a ribbon. Neither tearing out nor writing loses, changes or renumbers any other morning. The next morning is the one after the newest that remains. Of the mornings that remain and earned a ribbon, it belongs to the earliest.
-- *Only tested:* That each line asks about its own morning, in the right words, and can't while anything is watched. That the favorites and all else on the page go by what remains, in other tabs and after a reload. That the page changes the saved book in no other way, and that older books open as they did.
+- *Proved:* The page never tears anything out without a yes to its question. Tearing out a morning removes it if the book still has it, the same in every detail, and otherwise changes nothing. Once it's gone, it can't be replayed, compared or given a ribbon. Neither tearing out nor writing loses, changes or renumbers any other morning. The next morning is the one after the newest that remains. Of the mornings that remain and earned a ribbon, it belongs to the earliest.
+- *Only tested:* That a yes tears out the morning that you were asked about, and no other. That each line asks about its own morning, in the right words, and can't while anything is watched. That the favorites and all else on the page go by what remains, in other tabs and after a reload. That the page changes the saved book in no other way, and that older books open as they did.
 - *Only measured:* With a year's book and What if? open, in Chromium on a desktop machine, it takes under half a second.
 
 **Advice is about something real, and can be followed.**
-- *Proved:* Giving advice never panics, for any bird on any morning. An obstacle is found just for the birds that went hungry. If it's that nothing suited, the bird could eat from no feeder. If it's the open ground, the bird could eat from one, and if it's that the seed ran out, one of those ended empty. Only a bully is blamed for bullying, and the hawk only on a morning that had one.
-- *Proved, of advice about cover or seed that ran out:* Which feeder is a bird's best, and which of its feeders are empty. Brush or a move is suggested just when the feeder is over 2.0 m from cover, and otherwise just the seeds that are more food. A pile or a feeder is only added if one is left. A hopper or a seed that's suggested is one that the bird can use, and isn't what that feeder has already.
-- *Only tested:* Which obstacle cost a bird the most, and so which advice it gets. That it really was crowded out, slowed by its seed, or kept away by that bully. The words, and that they're about the right feeder and morning. That there is a quicker seed, or food that the bully can't use, when the advice says to find one.
+- *Proved:* Giving advice never crashes, for any bird on any morning. Every hungry bird is given a reason, and no fed bird is. If the reason is that nothing suited, the bird could eat from no feeder. If it's the open ground, the bird could eat from one. If it's that the seed ran out, a feeder that it could eat from ended empty. Only a bully is blamed for bullying, and the hawk only on a morning that had one.
+- *Proved, of advice about cover or seed that ran out:* The bird's best feeder and its empty ones are found as [Advice](#advice) says. Brush or a move is suggested just when the best feeder is over 2.0 m from cover. Otherwise the seeds that are offered are just those that are more food for that bird. Another pile or feeder is only suggested if one is left to add. A hopper or a seed that's suggested is one that the bird can use, and isn't what that feeder has already.
+- *Only tested:* Which reason cost a bird the most, and so which advice it gets. That it really was crowded out, slowed by its seed, or kept away by that bully. The words, and that they're about the right feeder and morning. That there is a better seed, or food that the bully can't use, when the advice says to find one.
 
 **A what-if is just what would have happened.**
-- *Proved:* The mornings that are compared are the last seven that are in the book, or all if there are fewer, newest first. One has figures, and can be played out, just when it still replays, so no morning that's still to come can be. A what-if is that day's morning, worked out as a real one is, with the garden that it's given. With the morning's own garden it's the real morning in every detail, and no bird's share changes.
+- *Proved:* The mornings that are compared are the last seven that are in the book, or all if there are fewer, newest first. Each has figures, and can be watched as a what-if, just when it still replays. A morning that's still to come can't be tried. A what-if is that day's morning, worked out as a real one is, with the garden that it's given. With the morning's own garden it's the real morning in every detail, and no bird's share changes.
 - *Proved, of the figures:* "Then" is each bird's share on the real morning, and those fed then are the ones that the book has as fed. Gainers and losers are just the birds whose breakfast changes, in pecking order, and they account for the whole difference. The total, each bird's breakfasts and its average share, rounded down, are over just the mornings that replay.
 - *Only tested:* That the page tries the garden as it stands, follows each change, and shows each figure in its place.
 - *Only measured:* With a year's book, in Chromium on a desktop machine, opening it takes about 0.3 s and following a change under 0.1 s.
@@ -66,9 +68,10 @@ A morning is worked out in ticks of five seconds, and leaves a *film* of who sat
 
 ### Where the proofs stop
 
-- They cover every garden and day, and it's proved that working out a morning never panics. That working out its totals, near meetings and checksum never panics is only tested, on generated gardens.
+- They cover every garden and day, and it's proved that working out a morning never crashes. That working out its totals, near meetings and checksum never crashes is only tested, on generated gardens.
 - They take as given the tables of birds, seeds, feeders and weather, and the formulas for Food and fear. Tests pin the checksums of 22 mornings, so a new number that changes one of those is noticed.
-- Apart from asking before a morning is torn out, they don't reach the page. All that it draws, and its controls, are only tested. So is the fact that one garden can feed all twelve on each day of the first week.
+- Apart from asking before a morning is torn out, they don't reach the page. All that it draws, its controls, saving and loading, and which garden or morning it hands to the rules are only tested.
+- That one garden can feed all twelve on each day of the first week is only tested too.
 
 ## Old mornings
 
