@@ -38,3 +38,39 @@ The next commit corrects these.
 - *That the morning torn out is the one that was asked about.* A copy of the page that asks about any morning, and then always tears out morning 1, still proves all 190 claims.
 - *That from 7:54 a bird that has had nothing won't stay in cover, with safe food at hand.* It may be resting, and none sets out from 7:57:30. On morning 1, with a hopper of sunflower at (6.0, 0.4) and piles at (10.8, 3.0) and (4.0, 2.5), Penny is "Done for the morning" at 7:58 with 0%, Food 24 and Fear 6.
 - *That a quicker seed never makes a feeder less appealing.* That's only so if it's as nourishing. Pip opens nyjer in 20 s for Food 15, and sunflower in 30 s for Food 40.
+
+## 2027-01-08, a second review, of 186d2ad
+
+Two more bugs, both rare. The two above are still there.
+
+### Bugs
+
+**3. Tearing out just as another window reaches 8:00 loses the new morning, or brings the torn-out one back.**
+- *Input:* Open two windows on a book of eight mornings in the first garden. In one, press Tear out on morning 3, and leave the question open. In the other, watch morning 9. Press Tear it out just as that reaches 8:00.
+- *Right answer:* Morning 3 is gone and morning 9 is written. The ticket says that a morning only leaves when it's the one confirmed, and that one that's torn out counts nowhere, in any tab or after a reload.
+- *What it did:* One of two things, depending on the instant.
+  - Morning 9 was lost, though nobody was asked about it. Its window went back to arranging, and said "Morning 9 was torn out in another tab."
+  - Morning 3 was back in the book after its yes, with no notice in either window.
+- *How near it has to be:* With eight mornings, within about 30 ms. There I saw the second outcome once, on reaching 8:00 by Skip. With 365 mornings, and the hour running out by itself, all nine tries from 0.2 s before 8:00 to 0.2 s after went wrong, and stayed so after a reload. The four earlier ones brought morning 3 back, and the five later ones lost morning 366. At 0.3 s either way, all was well.
+
+**4. Mabel is told to find a better seed when she ate nothing but her best.**
+- *Input:* Play six mornings. For morning 7, have a hopper of hulled hearts at (5.0, 3.0), a tray of hulled hearts at (12.0, 2.0) and a hopper of peanuts at (4.0, 0.0), as A to C, with no brush. Watch the morning, and read Mabel's advice.
+- *Right answer:* Advice that "is about something real, and can be followed", as README.md says. It lists, as only tested, that there is a better seed when the advice says to find one. All eight of her visits were to the hearts, which are Food 100 to her, and no other seed is over 80. With the tray 1 m nearer the spruce, she's fed.
+- *What it did:* She ended at 97%, and the verdict said "Spent too long opening each seed. Find one that's more food for the work." While arranging, that stands right under her own chart, where hearts have the longest bar. Each other seed that she can open leaves her hungrier: 89% with safflower in the tray, 86% with millet and 48% with sunflower.
+- *How common it is:* 6,400 drawn mornings didn't show it, but a search that steered toward it did. That found it only for Mabel, in bitter cold, with her tray far from cover. On morning 7 it also happens with the tray at (12.0, 0.0) or (12.0, 1.0).
+
+### For the owner to decide
+
+- **Should Space start a morning as the page opens?** With a blank book, Space scrolls the page. Once the book has a morning, Watch the morning has the focus on arrival, so Space starts the next one. Only a reload then keeps it from being written. That's the mistake that the ticket complains of.
+- **Should a double click on Skip to 8:00 pass over the verdict?** The second click lands on Arrange for tomorrow, so the verdict is gone at once. Nothing is lost, and each bird's advice is still in its notes.
+
+### What was tried
+
+In Chromium, this time on the build from `stet release`, with real mouse, touch and key events. Apart from the above, nothing was wrong in:
+- Search, sorting and pages in the book's tables, and tearing out the only line of the last page.
+- The time slider by mouse and keys, held keys, rapid Undo, a reload the moment a morning ends, and a garden changed in another tab before Back.
+- Drags that leave the picture, are canceled, or meet a right click or a second finger.
+- What if?, and Watch and Restore from the book, at ten phone and tablet sizes with touch. Also dark mode, and pieces at the lawn's edges.
+- Watching with a year's book and each chapter open. It ran at 60 frames a second, and kept time with the processor slowed six times. Memory stayed at 6 MB over 30 mornings.
+
+Outside the page, each of the twelve birds had nine searches of up to 2,000 gardens, on mornings 5, 7 and 14, for advice that blames its best seed. No other browser or real phone was tried. As the issue asked, what README.md calls proved wasn't checked again.
