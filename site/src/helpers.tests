@@ -43,6 +43,24 @@ pub fn fill_hopper(tab: BrowserTab, seed: Str) {
   tab.click(seed)
 }
 
+pub fn ask_about(tab: BrowserTab, day: Int) {
+  tab.click("Mornings")
+  tab.click("Tear out morning {day}")
+  expect tab.is_visible("Tear out morning {day}? This can't be undone.")
+}
+
+pub fn tear_out(tab: BrowserTab, day: Int) {
+  ask_about(tab, day)
+  tab.click("Tear it out")
+}
+
+pub fn listed(tab: BrowserTab) -> Text {
+  tab.click("Mornings")
+  tab.texts(css(".book tbody td:first-child")).join(" ")
+}
+
+pub fn heading(tab: BrowserTab) -> Text { tab.texts(css(".forecast b")).join("") }
+
 pub fn total(tab: BrowserTab) -> Text { tab.texts(css(".total p")).join("") }
 
 pub fn notes_show_their_end(tab: BrowserTab) -> Bool {

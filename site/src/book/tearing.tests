@@ -1,6 +1,6 @@
 import json
 import test_tabs { BrowserTab, css, open_tab }
-import ../helpers { fill_hopper, open_book, open_with, paused_at, skip_morning, total }
+import ../helpers { ask_about, fill_hopper, heading, listed, open_book, open_with, paused_at, skip_morning, tear_out, total }
 import ../rules/journal { Entry, Journal }
 import ../rules/morning { Morning }
 import ../rules/samples { book_of, book_with, first_garden_with, kind_garden, old_book, spoiled }
@@ -9,25 +9,7 @@ with test_tabs
 
 fn open_the_eight() -> BrowserTab { open_book(json.encode(book_of(8))) }
 
-fn ask_about(tab: BrowserTab, day: Int) {
-  tab.click("Mornings")
-  tab.click("Tear out morning {day}")
-  expect tab.is_visible("Tear out morning {day}? This can't be undone.")
-}
-
-fn tear_out(tab: BrowserTab, day: Int) {
-  ask_about(tab, day)
-  tab.click("Tear it out")
-}
-
-fn heading(tab: BrowserTab) -> Text { tab.texts(css(".forecast b")).join("") }
-
 fn score(tab: BrowserTab) -> Text { tab.texts(css(".score")).join("") }
-
-fn listed(tab: BrowserTab) -> Text {
-  tab.click("Mornings")
-  tab.texts(css(".book tbody td:first-child")).join(" ")
-}
 
 fn compared(tab: BrowserTab) -> Text { tab.texts(css(".trials td:first-child")).join(" ") }
 
