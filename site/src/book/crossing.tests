@@ -1,7 +1,7 @@
 // Two windows that change the book before either has heard from the other.
 import json
 import test_tabs { BrowserTab, css, open_blank_tab, wait }
-import ../helpers { ask_about, heading, listed }
+import ../helpers { ask_about, heading, listed, skip_morning, tear_out }
 import ../rules/journal { Journal }
 import ../rules/samples { book_of, book_with }
 
@@ -73,4 +73,61 @@ test "a morning that's torn out as another window reaches 8:00 goes, and the new
     tab.reload()
     expect listed(tab) == "9 8 7 5 4 3 2 1" and heading(tab) == "Morning 10."
   }
+}
+
+// A morning to tear out is picked by counting back from the newest.
+type Deed = play | tear(back: u8) | nothing
+
+// A reload before anything is heard is as bad as closing the window and opening another.
+type Sequel = carry_on | reload_unheard | short_pause | long_pause
+
+data Round { left: Deed, right: Deed, is_right_last: Bool, sequel: Sequel }
+type Rounds = List<Round> where 1 <= it.size <= 4
+
+fn days_listed(days: [Size]) -> Text { days.reversed().map(day => "{day}").join(" ") }
+
+test "whatever two windows do at once, the book has all that was written and not torn out" (
+  rounds: Rounds,
+) {
+  set_time_limit(300s)
+  var windows = Windows(book_of(2)), days: List<Size> = [1, 2]
+  for round in rounds {
+    var written = Set<Size>(), torn = Set<Size>()
+    for (tab, deed) in [(windows.tabs[0], round.left), (windows.tabs[1], round.right)] {
+      match deed {
+        :play => {
+          skip_morning(tab)
+          written.add((days.last() else 0) + 1)
+        }
+        :tear(back) if not days.is_empty() => {
+          day = days[days.size - 1 - back % days.size]
+          tear_out(tab, day)
+          torn.add(day)
+        }
+        else => {}
+      }
+    }
+
+    days.retain(day => not torn.has(day))
+    for day in written { days.push(day) }
+
+    last = if round.is_right_last { 1 } else { 0 }
+    match round.sequel {
+      :carry_on => {}
+      :reload_unheard => for tab in windows.tabs { tab.reload() }
+      :short_pause => windows.let_pass(2, last)
+      :long_pause => windows.let_pass(30, last)
+    }
+
+    windows.exchange(last)
+    for tab in windows.tabs {
+      expect listed(tab) == days_listed(days) and tab.count(css(".toast")) == 0
+      expect heading(tab) == "Morning {(days.last() else 0) + 1}."
+    }
+  }
+
+  // In the end the saved book says it all, and nothing else is left behind.
+  windows.let_pass(30, 0)
+  expect windows.agreed.keys() == ["journal"]
+  expect json.decode<Journal>(windows.agreed.get("journal") else "").days() == days
 }
