@@ -16,6 +16,8 @@ The page is HTML and SVG, written in Stet, whose pages are experimental. It has 
     stet prove          # proves the claims
     stet release        # writes the site to site/dist
 
+After `stet build`, `slow/two_windows.mjs` races two real Chromium windows for a few minutes. Run it after any change to how the book is saved.
+
 ## The rules that it keeps
 
 A morning is worked out in ticks of five seconds, and leaves a *film* of who sat where at each tick. The proofs are about those workings. Nearly all that the page does with them is only tested, as [Where the proofs stop](#where-the-proofs-stop) explains.
@@ -45,6 +47,8 @@ A morning is worked out in ticks of five seconds, and leaves a *film* of who sat
 
 **A morning only leaves the book when you say so, and then it counts nowhere.**
 - *Proved:* The page never tears anything out without a yes to its question. Tearing out a morning removes it if the book still has it, the same in every detail, and otherwise changes nothing. Once it's gone, it can't be replayed, compared or given a ribbon. Neither tearing out nor writing loses, changes or renumbers any other morning. The next morning is the one after the newest that remains. Of the mornings that remain and earned a ribbon, it belongs to the earliest.
+- *Proved, of putting [two windows' changes](#two-windows-at-once) together:* A morning is only dropped if it was torn out, or if two were written for its day. A day that was just written has a morning. A morning that was torn out is only there if it has been written again.
+- *Only tested:* That each change reaches the other windows, is kept for long enough, and ends up in the saved book. That of two mornings for one day, it's the first that stays.
 - *Only tested:* That a yes tears out the morning that you were asked about, and no other. That each line asks about its own morning, in the right words, and can't while anything is watched. That the favorites and all else on the page go by what remains, in other tabs and after a reload. That the page changes the saved book in no other way, and that older books open as they did.
 - *Only measured:* With a year's book and What if? open, in Chromium on a desktop machine, it takes under half a second.
 
@@ -138,6 +142,17 @@ Every line of Mornings has Tear out, even one that no longer replays. It's disab
 
 **What's saved.** A gap is a `null` in the book's list, and a book with no gaps is saved as it always was. A release from before Tear out can't read a book with a gap, and a tab that's still running one may save its own book over it, so reload such tabs. If the browser can't save at all, the page says so, and the morning is back after a reload.
 
+## Two windows at once
+
+If two windows write or tear out mornings at the same moment, both changes stand, and the windows agree within two seconds.
+
+A browser has no lock on its storage, so one window's save of the book can replace another's. Each change is therefore saved first on a *slip*, under a key of its own that begins `journal.slip.`. Every window shows the saved book with the slips applied, and saves it again if it lacks one. Slips are thrown away once the book has had them all for ten seconds. Closing or reloading a window loses nothing, since the next one to open finds them.
+
+These limits remain:
+- A day only holds one morning. If two windows finish the same day at once, the first is kept, and the second is dropped with a notice.
+- A window that stalls for over ten seconds in the middle of a save can still undo what another did meanwhile. So can one whose save meets a change for which the storage had no room for a slip.
+- A window that's still running a release from before slips leaves none, so reload it. Its change can be lost in a race, and a morning that it tears out comes back if that morning's slip is still there. The same goes for a book that's replaced by hand.
+
 ## Labels
 
 Every "m to cover" label, feeder's letter and name tag stays inside the picture, and in front of all feeders and piles. Where a label and a letter cross, the letter is in front, since advice relies on it.
@@ -159,7 +174,7 @@ The layout is tested at 15 sizes, and the swipe at four. The same layout is used
 - A *near meeting* is a bird giving up a perch, fleeing a bully, turning back from another bird, or landing five or ten seconds after another left that feeder. Landing in the very tick that another bird leaves isn't one, unless it drove the other off.
 - A bird's favorite seed is the one that has fed it most, and its favorite feeder is the kind that it has visited most.
 - A bird that's driven off keeps the seed that it was opening.
-- The garden can't be changed during a morning. A morning is saved at 8:00, so a reload before then starts it over. If two tabs play the same day, the book keeps the first to finish. The second morning is dropped with a notice, along with any ribbon that it would have won.
+- The garden can't be changed during a morning. A morning is saved at 8:00, so a reload before then starts it over. Watch or Restore in Mornings writes the morning that's under way at once, without asking, as Skip to 8:00 would. If two tabs play the same day, the book keeps the first to finish. The second morning is dropped with a notice, along with any ribbon that it would have won.
 - The birds and their numbers are made up for play, and aren't field data.
 
 ## The code

@@ -1,9 +1,12 @@
 // Two windows that change the book before either has heard from the other.
 import json
-import test_tabs { BrowserTab, css, open_blank_tab, wait }
-import ../helpers { ask_about, heading, listed, skip_morning, tear_out }
-import ../rules/journal { Journal }
-import ../rules/samples { book_of, book_with }
+import random
+import test_tabs { BrowserTab, css, open_blank_tab, open_tab, wait }
+import ../helpers { ask_about, fill_hopper, heading, listed, skip_morning, tear_out }
+import ../rules/journal { Entry, Journal }
+import ../rules/morning { Morning }
+import ../rules/samples { book_of, book_with, first_garden_with }
+import ../rules/seeds { Seed }
 
 with test_tabs
 
@@ -47,10 +50,11 @@ fn Windows.exchange(edit self, last: Int) {
   }
 }
 
-fn Windows.let_pass(edit self, seconds: Int, last: Int) {
-  for _ in 0..seconds {
+// Whatever the windows save by themselves in that time crosses too.
+fn Windows.let_pass(edit self, time: Duration, last: Int) {
+  for _ in 0..2 {
     @exchange(last)
-    wait(1s)
+    wait(time / 2)
   }
 
   @exchange(last)
@@ -64,7 +68,7 @@ test "a morning that's torn out as another window reaches 8:00 goes, and the new
   watcher.click("Watch the morning")
   tearer.click("Tear it out")
   watcher.click("Skip to 8:00")
-  windows.let_pass(2, each(0, 1))
+  windows.let_pass(2s, each(0, 1))
 
   expect heading(watcher) == "Morning 9." and heading(tearer) == "Morning 10."
   for tab in windows.tabs {
@@ -75,32 +79,27 @@ test "a morning that's torn out as another window reaches 8:00 goes, and the new
   }
 }
 
-// A morning to tear out is picked by counting back from the newest.
-type Deed = play | tear(back: u8) | nothing
+type Deed = play | tear | nothing
 
 // A reload before anything is heard is as bad as closing the window and opening another.
 type Sequel = carry_on | reload_unheard | short_pause | long_pause
 
-data Round { left: Deed, right: Deed, is_right_last: Bool, sequel: Sequel }
-type Rounds = List<Round> where 1 <= it.size <= 4
-
 fn days_listed(days: [Size]) -> Text { days.reversed().map(day => "{day}").join(" ") }
 
-test "whatever two windows do at once, the book has all that was written and not torn out" (
-  rounds: Rounds,
-) {
+test "whatever two windows do at once, the book has all that was written and not torn out" {
   set_time_limit(300s)
+  var rng = random.new(each(0..8))
   var windows = Windows(book_of(2)), days: List<Size> = [1, 2]
-  for round in rounds {
+  for _ in 0..8 {
     var written = Set<Size>(), torn = Set<Size>()
-    for (tab, deed) in [(windows.tabs[0], round.left), (windows.tabs[1], round.right)] {
-      match deed {
+    for tab in windows.tabs {
+      match Deed.all[rng.below(Deed.all.size)] {
         :play => {
           skip_morning(tab)
           written.add((days.last() else 0) + 1)
         }
-        :tear(back) if not days.is_empty() => {
-          day = days[days.size - 1 - back % days.size]
+        :tear if not days.is_empty() => {
+          day = days[rng.below(days.size)]
           tear_out(tab, day)
           torn.add(day)
         }
@@ -111,12 +110,12 @@ test "whatever two windows do at once, the book has all that was written and not
     days.retain(day => not torn.has(day))
     for day in written { days.push(day) }
 
-    last = if round.is_right_last { 1 } else { 0 }
-    match round.sequel {
+    last = rng.below(2)
+    match Sequel.all[rng.below(Sequel.all.size)] {
       :carry_on => {}
       :reload_unheard => for tab in windows.tabs { tab.reload() }
-      :short_pause => windows.let_pass(2, last)
-      :long_pause => windows.let_pass(30, last)
+      :short_pause => windows.let_pass(2s, last)
+      :long_pause => windows.let_pass(30s, last)
     }
 
     windows.exchange(last)
@@ -127,7 +126,70 @@ test "whatever two windows do at once, the book has all that was written and not
   }
 
   // In the end the saved book says it all, and nothing else is left behind.
-  windows.let_pass(30, 0)
+  windows.let_pass(30s, 0)
   expect windows.agreed.keys() == ["journal"]
   expect json.decode<Journal>(windows.agreed.get("journal") else "").days() == days
+}
+
+test "of two windows that finish one day at once, the first is kept and the second is told" {
+  set_time_limit(120s)
+  var windows = Windows(book_of(1))
+  (first, second) = (windows.tabs[0], windows.tabs[1])
+  fill_hopper(second, "Peanuts")
+  for tab in windows.tabs {
+    for control in ["Watch the morning", "Skip to 8:00"] { tab.click(control) }
+    wait(20ms)
+  }
+
+  if each(false, true) { second.click("Arrange for tomorrow") }
+  windows.let_pass(2s, each(0, 1))
+  expect windows.agreed.get("journal") == json.encode(book_of(2))
+  expect first.count(css(".toast")) == 0 and second.count(css(".toast")) == 1
+  expect second.is_visible("Another tab has already written morning 2 in the book.")
+}
+
+test "a day that's torn out and played again keeps its new morning, though a save comes late" {
+  set_time_limit(120s)
+  var windows = Windows(book_of(2))
+  (player, other) = (windows.tabs[0], windows.tabs[1])
+  seed = each(Seed.sunflower, Seed.peanuts)
+  tear_out(player, 2)
+  fill_hopper(player, seed.label)
+  skip_morning(player)
+  tear_out(other, 1)
+  windows.let_pass(2s, each(0, 1))
+  book = Journal { entries: [none, Entry(Morning(first_garden_with(seed), 2))] }
+  expect windows.agreed.get("journal") == json.encode(book)
+  expect windows.tabs.all(tab => tab.count(css(".toast")) == 0)
+}
+
+test "both changes stand though both windows close at once, and the page is opened the next day" {
+  var windows = Windows(book_of(2))
+  tear_out(windows.tabs[0], 1)
+  skip_morning(windows.tabs[1])
+  windows.exchange(each(0, 1))
+  for tab in windows.tabs { tab.close() }
+  wait(24h)
+  tab = open_tab("/", browser: "left")
+  expect listed(tab) == "3 2" and tab.count(css(".toast")) == 0
+  wait(2s)
+  expect tab.stored(:local, "journal") == json.encode(book_with([2, 3]))
+}
+
+test "with no room for a slip, the one before it doesn't undo the change" {
+  tab = open_tab("/")
+  skip_morning(tab)
+  tab.set_storage_full(true)
+  tear_out(tab, 1)
+  wait(2s)
+  expect heading(tab) == "Morning 1."
+}
+
+test "the last changes to a book that can't be read aren't put in the new one" {
+  tab = open_tab("/")
+  for _ in 0..2 { skip_morning(tab) }
+  tab.store(:local, "journal", "not a book")
+  tab.reload()
+  skip_morning(tab)
+  expect listed(tab) == "1" and tab.stored(:local, "journal.unread") == "not a book"
 }

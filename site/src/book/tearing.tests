@@ -1,6 +1,9 @@
 import json
 import test_tabs { BrowserTab, css, open_tab }
-import ../helpers { ask_about, fill_hopper, heading, listed, open_book, open_with, paused_at, skip_morning, tear_out, total }
+import ../helpers {
+  ask_about, fill_hopper, heading, listed, open_book, open_with, paused_at, skip_morning, tear_out,
+  total,
+}
 import ../rules/journal { Entry, Journal }
 import ../rules/morning { Morning }
 import ../rules/samples { book_of, book_with, first_garden_with, kind_garden, old_book, spoiled }

@@ -1,6 +1,6 @@
 import json
 import test_tabs { BrowserTab, css, open_tab }
-import ../helpers { fill_hopper, open_comparison, skip_morning, total }
+import ../helpers { fill_hopper, open_comparison, skip_morning, tear_out, total }
 import ../rules/garden { Garden }
 import ../rules/journal { Entry, Journal }
 import ../rules/morning { Morning }
@@ -93,7 +93,7 @@ test "it follows Restore, and another tab's garden and mornings" {
   expect total(tab) == "6 of 12 breakfasts with this garden. The book has 3."
   skip_morning(other)
   expect total(tab) == "11 of 24 breakfasts with this garden. The book has 8."
-  tab.store(:local, "journal", json.encode(book_of(0)))
+  for day in [2, 1] { tear_out(other, day) }
   expect tab.is_disabled("What if?") and total(tab) == "" and lines(tab) == []
 }
 

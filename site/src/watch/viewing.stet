@@ -2,9 +2,10 @@
 import storage
 import widgets/toasts
 import ../arrange/plan
+import ../book/slips
 import ../rules/birds { Bird }
 import ../rules/clock { last_tick }
-import ../rules/journal { Entry, Journal, Leaf }
+import ../rules/journal { Entry, Journal, Leaf, Slip }
 import ../rules/meetings
 import ../rules/morning { Morning }
 import ../rules/what_if { WhatIf }
@@ -22,16 +23,22 @@ live saved = storage.slot(
   on.outside_change: follow_other_tab(),
 )
 
-pub live history = @saved.value
+// Every tab's latest changes, which the saved book may lack if two tabs saved it at once.
+var recent = slips_on_arrival()
+
+pub live history = @saved.value.amended(@recent)
+
+// The morning that this tab wrote last, unless another tab turned out to have been first.
+var written: Leaf? = none
 
 // The saved text that couldn't be read, for as long as a new book stands in for it unsaved.
 pub var unread_book: Text? = if @saved.is_unreadable { unreadable_text() } else { none }
 
-// The slot only tells of another tab's writes if it can read them.
-live other_tabs = storage.watch("journal", on.outside_change: check_unread_book())
+// This hears of slips too. The slot only tells of the book, and only if it can read it.
+live other_tabs = storage.watch("journal", on.outside_change: read_again())
 
 // This is always a real morning. It's the one that the book lists, and the only one that's written.
-pub var latest: Morning? = @saved.value.replay(@saved.value.entries.size)
+pub var latest: Morning? = @history.replay(@history.entries.size)
 
 // A what-if is watched in front of `latest`, which stays finished behind it.
 pub var imagined: WhatIf? = none
@@ -79,10 +86,49 @@ task leave_torn_out_morning {
   back_to_arranging()
 }
 
-pub fn start_morning() {
-  // A tab that was asleep may have missed a write.
+// Saves the book again if it lacks a change. Slips are only thrown away once it has had them all
+// for so long that no save that was made without them can still be on its way.
+task settle {
+  run while not @recent.is_empty()
+  restart on @recent, @saved.value
+
+  await sleep(if @history == @saved.value { 10s } else { 500ms })
+  known = copy @recent
+  read_again()
+  if @history != @saved.value {
+    @saved.set(@history)
+    check_unread_book()
+  } else if @recent == known {
+    slips.discard_all()
+    @recent = []
+  }
+}
+
+// A new book starts blank, without the last changes to one that can't be read.
+fn slips_on_arrival() -> List<Slip> {
+  if @saved.is_unreadable { slips.discard_all() }
+  slips.read()
+}
+
+// This also comes before any change, since a tab that was asleep may have missed a write.
+fn read_again() {
   @saved.read_again()
   check_unread_book()
+  found = slips.read()
+  if found == @recent { return }
+  @recent = found
+  follow_other_tab()
+}
+
+fn save(book: Journal, slip: Slip) {
+  slips.add(slip)
+  @recent = slips.read()
+  @saved.set(book)
+  check_unread_book()
+}
+
+pub fn start_morning() {
+  read_again()
   plan.select(none)
   @latest = Morning(plan.arrangement, @next_day)
   (@source, @moment, @seen) = (none, 0.0, 0)
@@ -116,26 +162,38 @@ pub fn skip_to_end() { seek(F64(last_tick)) }
 
 fn write_up() {
   played = @latest else return
-  (day, entry) = (played.day, Entry(played))
-  if @saved.change(it => it.write(day, entry)) {
-    @source = Leaf { day, entry }
-  } else {
-    toasts.show(
-      if @history.entry(day) is none {
-        "Another tab has already written a later morning, so morning {day} isn't kept."
-      } else {
-        "Another tab has already written morning {day} in the book."
-      }
-    )
-  }
+  leaf = Leaf { day: played.day, entry: Entry(played) }
+  read_again()
+  var book = copy @history
+  if not book.write(leaf.day, leaf.entry) { return say_not_kept(leaf.day) }
+  save(book, Slip { leaf, is_torn_out: false })
+  (@source, @written) = (leaf, leaf)
+}
 
-  check_unread_book()
+fn say_not_kept(day: Int) {
+  toasts.show(
+    if @history.entry(day) is none {
+      "Another tab has already written a later morning, so morning {day} isn't kept."
+    } else {
+      "Another tab has already written morning {day} in the book."
+    }
+  )
+}
+
+// Two tabs may finish the same day before either has heard from the other.
+fn check_written() {
+  leaf = @written else return
+  if @history.has(leaf) or not @recent.has(Slip { leaf, is_torn_out: false }) { return }
+  say_not_kept(leaf.day)
+  if @source == leaf { @source = none }
+  @written = none
 }
 
 pub fn tear_out(leaf: Leaf) {
-  if not @saved.change(it => it.tear_out(leaf)) { say_gone(leaf) }
+  read_again()
+  var book = copy @history
+  if book.tear_out(leaf) { save(book, Slip { leaf, is_torn_out: true }) } else { say_gone(leaf) }
   turn_to_last_day()
-  check_unread_book()
 }
 
 pub fn say_gone(leaf: Leaf) {
@@ -162,6 +220,7 @@ fn turn_to_last_day() { turn_to(@history.replay(@next_day - 1)) }
 
 // What's being watched goes on, but behind a what-if the book keeps up.
 fn follow_other_tab() {
+  check_written()
   if @imagined is not none {
     @latest = @history.replay(@next_day - 1)
   } else if not @is_watching {
