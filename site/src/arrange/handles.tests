@@ -1,4 +1,5 @@
 import json
+import random
 import test_tabs { BrowserTab, css, open_blank_tab }
 import ../helpers { open_with }
 import ../rules/feeders { Style }
@@ -94,4 +95,111 @@ test "a near miss still picks a feeder, and open snow picks nothing" {
   tab = open_with(Garden.first())
   expect press(tab, foot(53, 30) + hopper_letter) == "Hopper A"
   expect press(tab, foot(70, 40)) == ""
+}
+
+test "neither a shadow nor a label keeps a press from the piece behind it" {
+  tab = open_with(Garden {
+    feeders: [feeder(90, 14, :hopper, :sunflower), feeder(90, 36, :tray, :millet)],
+    brush_piles: [Spot { x: 50, y: 20 }, Spot { x: 66, y: 20 }],
+  })
+
+  expect press(tab, foot(66, 20) + Point(-68.5, 2.0)) == "Brush pile 1"
+  expect press(tab, foot(90, 14) + Point(0.0, 20.0)) == "Tray B"
+}
+
+// A model of the picture, measured from the drawings. A box is (left, top, right, bottom).
+type Patch = (F64, F64, F64, F64)
+
+// Every point of `solid` is painted, and nothing is outside `extent`.
+data Layer { piece: Piece, foot: Point, solid: List<Patch>, extent: List<Patch> }
+
+fn Layer.is_in(self, patches: [Patch], point: Point) -> Bool {
+  at = point - @foot
+  patches.any(it => it.0 <= at.x <= it.2 and it.1 <= at.y <= it.3)
+}
+
+fn body_of(layout: Garden, piece: Piece) -> Layer {
+  style = if piece is :feeder(index) { some(layout.feeders[index].style) } else { none }
+  pole = (-15.0, -80.0, -13.0, -56.0)
+  tall_pole = (-17.0, -188.0, 11.0, 3.0)
+  shape: (List<Patch>, List<Patch>) = match style {
+    some(:tray) => (
+      [(-56.0, -94.0, 0.0, -84.0), (0.0, -94.0, 56.0, -84.0), (-44.0, -104.0, 44.0, -95.0)],
+      [(-59.0, -112.0, 59.0, -82.0), (-28.0, -90.0, 28.0, -56.0), (-4.0, -60.0, 4.0, 1.0)],
+    )
+    some(:hopper) => (
+      [(-20.0, -136.0, 20.0, -94.0), (-12.0, -148.0, 12.0, -136.0), pole],
+      [
+        (-39.0, -162.0, 39.0, -130.0),
+        (-24.0, -136.0, 24.0, -94.0),
+        (-51.0, -96.0, 51.0, -87.0),
+        tall_pole,
+      ],
+    )
+    some(:tube) => (
+      [(-11.0, -154.0, 11.0, -124.0), (-11.0, -124.0, 11.0, -94.0), pole],
+      [(-15.0, -161.0, 15.0, -82.0), (-38.0, -96.0, 38.0, -92.0), tall_pole],
+    )
+    none => (
+      [(-46.0, -16.0, -20.0, 0.0), (-20.0, -38.0, 20.0, 0.0), (20.0, -16.0, 46.0, 0.0)],
+      [(-72.0, -60.0, 72.0, 11.0)],
+    )
+  }
+
+  at = layout.spot_of(piece) else panic("it's in the garden")
+  Layer { piece, foot: stage.point_of(at), solid: shape.0, extent: shape.1 }
+}
+
+// The letters are in front of everything, and are larger on a phone. Then nearer hides further.
+fn layers_from_front(layout: Garden, is_phone: Bool) -> List<Layer> {
+  var layers = layout.pieces().map(piece => body_of(layout, piece)).sorted_by(it => it.foot.y)
+  (inner, outer) = if is_phone { (13.0, 21.0) } else { (7.0, 13.0) }
+  for index, hung in layout.feeders {
+    layers.push(Layer {
+      piece: :feeder(index),
+      foot: stage.point_of(hung.spot) + Point(if hung.style == :tray { 0.0 } else { -14.0 }, -34.0),
+      solid: [(-inner, -inner, inner, inner)],
+      extent: [(-outer, -outer, outer, outer)],
+    })
+  }
+
+  layers.reversed()
+}
+
+// All six pieces, in a strip of the lawn that's so narrow that they hide one another.
+fn crowded_garden(edit rng: random.Rng) -> Garden {
+  var layout = Garden {}
+  for _ in 0..4 { _ = layout.add_feeder(Style.all[rng.below(3)], :millet) }
+  for _ in 0..2 { _ = layout.add_brush_pile() }
+  for _ in 0..40 {
+    for piece in layout.pieces() {
+      layout.move(piece, Spot.nearest_to(50 + rng.below(24), rng.below(45)))
+    }
+  }
+
+  layout
+}
+
+test "in any crowd, by mouse or finger, a press and the keys go to the piece that's in front" {
+  set_time_limit(300s)
+  seed = each(0..8)
+  var rng = random.new(seed)
+  (layout, is_phone) = (crowded_garden(edit rng), seed % 2 == 1)
+  tab = if is_phone { open_phone(layout) } else { open_with(layout) }
+  layers = layers_from_front(layout, is_phone)
+  var presses = 0
+  for layer in layers {
+    for (left, top, right, bottom) in layer.solid {
+      point =
+        layer.foot + Point(left + (right - left) * rng.float(), top + (bottom - top) * rng.float())
+      front = layers.first_where(it => it.is_in(it.extent, point)) else panic("it's in its own")
+      if not front.is_in(front.solid, point) { continue }
+      expected = title(layout, front.piece)
+      expect press(tab, point, is_finger: is_phone) == expected
+      expect tab.is_focused(expected)
+      presses += 1
+    }
+  }
+
+  expect presses >= 12
 }
