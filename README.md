@@ -70,6 +70,9 @@ A morning is worked out in ticks of five seconds, and leaves a *film* of who sat
 - *Proved:* A piece that's added or moved ends up at least 1.6 m from the spruce and from every other piece. There's always room to add one, up to four feeders and two piles.
 - *Only tested:* A piece does go where it's sent if there's room, and the arrow keys can reach every spot.
 
+**The piece that you see under the pointer is the one that you pick up.**
+- *Only tested:* By mouse or finger, a press goes to the piece that's drawn in front at that point, and so do the keys after it. A letter counts as its own feeder, and shadows and distance labels count as nothing. Where no piece is drawn, a press inside a piece's dashed outline still picks one. The keyboard reaches a piece however it's hidden.
+
 ### Where the proofs stop
 
 - They cover every garden and day, and it's proved that working out a morning never crashes. That working out its totals, near meetings and checksum never crashes is only tested, on generated gardens.

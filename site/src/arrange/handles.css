@@ -1,7 +1,7 @@
 .handles { position: absolute; inset: 0; touch-action: none; }
 
 .handle { fill: transparent; stroke-width: 2; stroke-linejoin: round; cursor: grab; outline: none; }
-.handle:hover { stroke: #22322f44; stroke-dasharray: 5 5; }
+.handle.hovered { stroke: #22322f44; stroke-dasharray: 5 5; }
 .handle[aria-pressed="true"] { stroke: #22322fbb; stroke-dasharray: 5 5; }
 .handle:focus-visible { stroke: var(--fear); stroke-dasharray: none; }
 .carrying, .carrying .handle { cursor: grabbing; }

@@ -1,6 +1,7 @@
 // A clear sheet over the picture, on which pieces are picked and moved.
+import browser
 import ../art/stage { Point }
-import ../lawn { Standing }
+import ../lawn { Standing, mark }
 import ../rules/garden { Garden, Piece }
 import ../rules/outlook { bully_reach }
 import ../rules/spot { Spot, in_meters }
@@ -20,19 +21,38 @@ fn point_under(event: PointerEvent) -> Point {
   Point(event.x, event.y) * (stage.width / event.width)
 }
 
+// The piece that's drawn in front at the pointer. Where none is, a handle catches a near miss.
+fn piece_under(event: PointerEvent) -> Piece? {
+  drawn = document.elements_from_point(event.client_x, event.client_y)
+    .filter_map(element => element.closest("[data-piece]")?.get_attribute("data-piece"))
+  found = try (drawn.first() else browser.event_of(event.handle)?.target?.as<Element>()?.id)
+  plan.arrangement.pieces().first_where(piece => mark(piece) == found)
+}
+
+// Left alone, the browser would give the keys to the handle on top, which may be another piece's.
+fn focus_chosen(event: PointerEvent) {
+  piece = plan.selected else return
+  event.prevent_default()
+  handle = document.get_element_by_id(mark(piece)) else panic("every piece has a handle")
+  handle.focus(focus_visible: false, prevent_scroll: true)
+}
+
 // Anything else that can be pressed has to be drawn on the sheet, as its children.
 pub view Handles(children: view()) {
-  // A handle hears a press first, and then the sheet does, which knows where the press was.
-  var pressed: Piece? = none
+  var hovered: Piece? = none
   var grip: Grip? = none
 
   fn pick_up(event: PointerEvent) {
-    found = @pressed.take()
     if event.button != 0 or (@grip is some(held) and held.pointer != event.id) { return }
+    found = piece_under(event)
     plan.select(found)
     piece = found else return
     at = plan.arrangement.spot_of(piece) else return
     @grip = Grip { piece, pointer: event.id, offset: stage.point_of(at) - point_under(event) }
+  }
+
+  fn hover(event: PointerEvent) {
+    @hovered = if @grip is none { piece_under(event) } else { none }
   }
 
   fn carry(event: PointerEvent) {
@@ -60,7 +80,13 @@ pub view Handles(children: view()) {
     role="group"
     aria-label="Things to arrange"
     on.pointerdown={pick_up(event)}
-    on.pointermove={carry(event)}
+    on.mousedown={focus_chosen(event)}
+    on.pointerover={hover(event)}
+    on.pointerleave={@hovered = none}
+    on.pointermove={
+      hover(event)
+      carry(event)
+    }
     on.pointerup={put_down(event)}
     on.pointercancel={put_back()}
     on.keydown.escape={put_back()}
@@ -72,14 +98,14 @@ pub view Handles(children: view()) {
       <Tape from={feeder.spot} to={plan.arrangement.nearest_cover(feeder.spot)}/>
     }
     children()
-    // The feeders are last, so that one in front of a brush pile can be picked.
+    // The feeders are last, so that a near miss goes to one of them before a brush pile.
     for piece in plan.arrangement.pieces().reversed() key piece {
-      <Handle piece={piece} on.press={@pressed = piece}/>
+      <Handle piece={piece} is_hovered={@hovered == piece}/>
     }
   </svg>
 }
 
-view Handle(piece: Piece, on.press) {
+view Handle(piece: Piece, is_hovered: Bool) {
   fn use_key(event: KeyEvent) {
     step = if event.shift { 10 } else { 1 }
     match event.key {
@@ -99,13 +125,14 @@ view Handle(piece: Piece, on.press) {
 
   <Standing at={at}>
     <path
+      id={mark(piece)}
       class="handle"
+      class.hovered={is_hovered}
       d={if piece is :feeder(_) { feeder_outline } else { brush_outline }}
       role="button"
       tabindex="0"
       aria-label={title(plan.arrangement, piece)}
       aria-pressed={plan.selected == piece}
-      on.pointerdown={on.press()}
       on.keydown={use_key(event)}
     />
   </Standing>

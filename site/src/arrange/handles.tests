@@ -203,3 +203,31 @@ test "in any crowd, by mouse or finger, a press and the keys go to the piece tha
 
   expect presses >= 12
 }
+
+test "the outline under the mouse is that of the piece that a press would pick up" {
+  tab = open_with(Garden { ..Garden.first(), brush_piles: [Spot { x: 86, y: 2 }] })
+  for (at, name) in [
+    (foot(86, 2) + pile_middle, "Brush pile 1"),
+    (foot(86, 22) + millet, "Tray B"),
+  ] {
+    tab.point_at(css(".handles"), at.x, at.y)
+    expect tab.name_of(css(".hovered")) == name
+  }
+
+  // The ring for the keyboard's focus isn't shown for a mouse.
+  expect press(tab, foot(86, 2) + pile_middle) == "Brush pile 1"
+  expect tab.count(css(".handle:focus")) == 1 and tab.count(css(":focus-visible")) == 0
+  tab.hover("Undo")
+  expect tab.count(css(".hovered")) == 0
+}
+
+test "Tab reaches every piece of a crowd" {
+  var rng = random.new(0)
+  layout = crowded_garden(edit rng)
+  tab = open_with(layout)
+  tab.focus("Watch the morning")
+  for piece in layout.pieces() {
+    for key in ["shift+tab", "enter"] { tab.press(key) }
+    expect chosen(tab) == title(layout, piece)
+  }
+}

@@ -1,4 +1,4 @@
-// Pictures of the things that can be arranged. Each stands on the origin.
+// Pictures of the things that can be arranged. Each stands on the origin, and its shadow can't be pressed.
 import ../rules/feeders { Feeder, Style }
 import ../rules/seeds { Seed }
 
@@ -39,7 +39,7 @@ pub view StyleIcon(style: Style, seed: Seed) {
 }
 
 pub view FeederOnPole(feeder: Feeder, seeds_left: Int) {
-  <ellipse rx="40" ry="8" fill="#b7c4e2" opacity="0.55"/>
+  <ellipse rx="40" ry="8" fill="#b7c4e2" opacity="0.55" pointer-events="none"/>
   if feeder.style == :tray {
     <path d="M0 0 V-86 M0 -60 L-24 -86 M0 -60 L24 -86" stroke="#7d5b3f" stroke-width="6"/>
   } else {
@@ -127,7 +127,7 @@ view Glass(half_width: Int, top: Int, seed: Seed, fullness: F64) {
 }
 
 pub view BrushPile() {
-  <ellipse cy="2" rx="70" ry="10" fill="#b7c4e2" opacity="0.6"/>
+  <ellipse cy="2" rx="70" ry="10" fill="#b7c4e2" opacity="0.6" pointer-events="none"/>
   <path d="M-60 2 Q-44 -40 0 -42 Q44 -40 60 2 Q0 10 -60 2 Z" fill="#85705c"/>
   <g fill="none" stroke-linecap="round">
     <path
