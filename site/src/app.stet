@@ -24,7 +24,10 @@ import ./watch/viewing
 // A morning only leaves the book on a yes, and it's the one that was asked about.
 claim before viewing.tear_out(leaf) { tearing.confirm(leaf) returned true }
 claim never uses Journal.tear_out except [viewing.tear_out]
-claim before slips.add(slip) { not slip.is_torn_out or tearing.confirm(slip.leaf) returned true }
+
+claim before slips.add(slip) {
+  not slip.is_torn_out or tearing.confirm(slip.leaf) returned true
+}
 
 view Page() {
   <main

@@ -1,5 +1,8 @@
+import json
 import test_tabs { becomes_true, css, open_tab }
-import ./helpers { notes_show_their_end, open_comparison, open_with, skip_morning }
+import ./helpers {
+  heading, notes_show_their_end, open_book, open_comparison, open_with, skip_morning,
+}
 import ./rules/samples { book_of, kind_garden }
 
 with test_tabs
@@ -92,4 +95,20 @@ test "the page survives someone pressing things at random, from the middle of a 
   tab.set_frame_rate(4)
   tab.click("Watch the what-if of morning 1")
   tab.run_random_steps(60)
+}
+
+test "on arrival Space scrolls and Enter does nothing, but after watching Space starts a morning" {
+  set_time_limit(120s)
+  tab = open_book(json.encode(book_of(8)))
+  top = tab.bounding_box(css("h1")).y
+  tab.press("space")
+  expect becomes_true(5s, () => tab.bounding_box(css("h1")).y < top)
+  expect not tab.is_visible("Pause")
+  tab.reload()
+  tab.press("enter")
+  expect not tab.is_visible("Pause")
+
+  skip_morning(tab)
+  tab.press("space")
+  expect tab.is_visible("Pause") and heading(tab) == "Morning 10."
 }

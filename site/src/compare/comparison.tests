@@ -1,4 +1,3 @@
-import json
 import test_tabs { BrowserTab, css, open_tab }
 import ../helpers { fill_hopper, open_comparison, skip_morning, tear_out, total }
 import ../rules/garden { Garden }
