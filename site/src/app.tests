@@ -3,7 +3,7 @@ import test_tabs { becomes_true, css, open_tab }
 import ./helpers {
   heading, notes_show_their_end, open_book, open_comparison, open_with, skip_morning,
 }
-import ./rules/samples { book_of, kind_garden }
+import ./rules/samples { book_of, kind_garden, old_book, spoiled }
 
 with test_tabs
 
@@ -111,4 +111,31 @@ test "on arrival Space scrolls and Enter does nothing, but after watching Space 
   skip_morning(tab)
   tab.press("space")
   expect tab.is_visible("Pause") and heading(tab) == "Morning 10."
+}
+
+test "whatever is saved, nothing has the focus on arrival, and Watch has it after any watching" {
+  set_time_limit(120s)
+  saved = each(
+    json.encode(book_of(0)),
+    json.encode(book_of(2)),
+    json.encode(spoiled(book_of(2), [2])),
+    old_book,
+    "not a book",
+  )
+  tab = open_book(saved)
+  expect tab.count(css(":focus")) == 0
+
+  // Only a book with a morning has a what-if.
+  what_if: List<Text> = ["What if?", "Watch the what-if of morning 1", "Back to arranging"]
+  morning: List<Text> = ["Watch the morning", "Skip to 8:00", "Arrange for tomorrow"]
+  for controls in [what_if, morning] {
+    if tab.is_disabled(controls[0]) { continue }
+    for control in controls { tab.click(control) }
+    expect tab.is_focused("Watch the morning")
+    tab.reload()
+    expect tab.count(css(":focus")) == 0
+  }
+
+  skip_morning(open_tab("/"))
+  expect tab.count(css(":focus")) == 0
 }
