@@ -178,6 +178,7 @@ The layout is tested at 15 sizes, and the swipe at four. The same layout is used
 - A bird's favorite seed is the one that has fed it most, and its favorite feeder is the kind that it has visited most.
 - A bird that's driven off keeps the seed that it was opening.
 - The garden can't be changed during a morning. A morning is saved at 8:00, so a reload before then starts it over. Watch or Restore in Mornings writes the morning that's under way at once, without asking, as Skip to 8:00 would. If two tabs play the same day, the book keeps the first to finish. The second morning is dropped with a notice, along with any ribbon that it would have won.
+- Nothing has the focus on arrival or after a reload, so Space scrolls the page. Watch the morning takes the focus when you come back from watching.
 - The birds and their numbers are made up for play, and aren't field data.
 
 ## The code

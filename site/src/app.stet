@@ -93,11 +93,9 @@ view GardenWindow() {
   </div>
 }
 
-// It only takes the focus as it appears, so tearing out a morning doesn't pull that from the book.
+// It only takes the focus on the way back from watching. On arrival, Space has to scroll the page.
 view Start() {
-  var follows_a_morning = viewing.latest is not none
-
-  <button class="primary start" autofocus={@follows_a_morning} on.click={viewing.start_morning()}>
+  <button class="primary start" autofocus={viewing.has_watched} on.click={viewing.start_morning()}>
     "Watch the morning"
   </button>
 }

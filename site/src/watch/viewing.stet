@@ -49,6 +49,7 @@ var source: Leaf? = none
 
 pub live shown = if @imagined is some(it) { some(it.played) } else { @latest }
 pub var is_watching = false
+pub var has_watched = false
 pub var is_playing = false
 pub var speed = Speed.gentle
 pub var followed = Bird.pip
@@ -241,6 +242,7 @@ pub fn set_speed(chosen: Speed) { @speed = chosen }
 
 pub fn back_to_arranging() {
   turn_to_last_day()
+  if @is_watching { @has_watched = true }
   (@imagined, @is_watching) = (none, false)
 }
 
