@@ -1,9 +1,10 @@
+import json
 import test_tabs { BrowserTab, becomes_true, css }
-import ../helpers { notes_show_their_end, open_with, paused_at }
+import ../helpers { notes_show_their_end, open_book, open_with, paused_at }
 import ../rules/choice
 import ../rules/feeders { Feeder, Style }
 import ../rules/garden { Garden }
-import ../rules/samples { awkward_garden, feeder, kind_garden }
+import ../rules/samples { awkward_garden, book_of, feeder, kind_garden }
 import ../rules/seeds { Seed }
 import ../rules/spot { Spot }
 
@@ -304,4 +305,40 @@ test "when advice says to find a kind of food, there's one to find" (layout: Gar
       })
     }
   }
+}
+
+// Mabel can only stand on the tray.
+fn far_tray(x: Int, y: Int, seed: Seed) -> Garden {
+  Garden {
+    feeders: [
+      feeder(50, 30, :hopper, :hearts),
+      feeder(x, y, :tray, seed),
+      feeder(40, 0, :hopper, :peanuts),
+    ],
+  }
+}
+
+fn on_seventh_morning(layout: Garden) -> BrowserTab {
+  tab = open_book(json.encode(book_of(6)))
+  tab.store(:local, "garden", json.encode(layout))
+  for control in ["Watch the morning", "Skip to 8:00"] { tab.click(control) }
+  tab
+}
+
+test "Mabel isn't sent for a better seed when she ate only her best" {
+  set_time_limit(120s)
+  told = "Ate only the best seed, but ran out of morning. Tray B was 11.5 m from cover. Move it a little nearer."
+  tab = on_seventh_morning(far_tray(120, 20, :hearts))
+  expect outcome(tab, :mabel) == "97%: {told}"
+  for control in ["Arrange for tomorrow", "Mabel"] { tab.click(control) }
+  expect tab.texts(css("aside .advice")) == ["Hungry on morning 7. {told}"]
+
+  expect advice(Morning(far_tray(120, 0, :hearts), 7), :mabel) == told.replace("11.5", "11.4")
+  expect advice(Morning(far_tray(110, 20, :hearts), 7), :mabel) is none
+}
+
+test "she's still sent for a better seed when there is one" {
+  set_time_limit(120s)
+  expect outcome(on_seventh_morning(far_tray(120, 20, :safflower)), :mabel)
+    == "89%: Spent too long opening each seed. Find one that's more food for the work."
 }
