@@ -22,7 +22,9 @@ pub view Lawn(garden: Garden, stock: [Int]) {
       :feeder(index) => <Standing at={at} class="feeder" data-piece={mark(piece)}>
         <FeederOnPole feeder={garden.feeders[index]} seeds_left={stock[index]}/>
       </Standing>
-      :brush_pile(_) => <Standing at={at} class="brush-pile" data-piece={mark(piece)}><BrushPile/></Standing>
+      :brush_pile(_) => <Standing at={at} class="brush-pile" data-piece={mark(piece)}>
+        <BrushPile/>
+      </Standing>
     }
   }
 }

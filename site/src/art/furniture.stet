@@ -1,4 +1,5 @@
-// Pictures of the things that can be arranged. Each stands on the origin, and its shadow can't be pressed.
+// Pictures of the things that can be arranged. Each stands on the origin, and its shadow can't be
+// pressed.
 import ../rules/feeders { Feeder, Style }
 import ../rules/seeds { Seed }
 

@@ -7,7 +7,9 @@ import ../rules/journal { Slip }
 const key_prefix = "journal.slip."
 
 // These are in the order that the changes were made.
-fn keys() -> List<Text> { Storage.keys(:local).filter(key => key.starts_with(key_prefix)) }
+fn keys() -> List<Text> {
+  Storage.keys(:local).filter(key => key.starts_with(key_prefix))
+}
 
 fn slip_at(key: Str) -> Slip? { json.try_decode<Slip>(try Storage.get(:local, key)) }
 
