@@ -3,6 +3,7 @@ import ./birds { Bird }
 import ./clock { last_tick }
 import ./morning { Morning }
 import ./outlook { Hindrance }
+import ./remedies { food }
 import ./seeds { Seed }
 import ./visitor { Errand }
 
@@ -15,10 +16,20 @@ pub spec fn Obstacle.is_real(self, of: Morning, bird: Bird) -> Bool {
     :seed_gone => :seed_gone
     :too_exposed => :too_exposed
     :bullied_by(bully) => :afraid_of(bully)
-    :crowded | :slow_seed => return true
+    :crowded => return true
+    :slow_seed => return could_have_eaten_better(of, bird)
   }
 
   why.is_real(bird, of.garden, of.forecast, of.station.stock)
+}
+
+// There's a seed that's more Food for the bird than one that it took.
+spec fn could_have_eaten_better(of: Morning, bird: Bird) -> Bool {
+  any visit in of.station.visits {
+    visit.bird == bird and visit.seeds > 0 and any better: Seed {
+      food(bird, better) > food(bird, of.garden.feeders[visit.perch.feeder].seed)
+    }
+  }
 }
 
 // This is none for a bird that had its breakfast.

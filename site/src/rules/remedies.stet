@@ -12,7 +12,7 @@ const beside_cover = 20
 fn can_open(bird: Bird, seed: Seed) -> Bool { seeds.handling(bird.beak, seed) is not none }
 
 // The Food that the page shows for a seed, which is 0 if the bird can't open it.
-fn food(bird: Bird, seed: Seed) -> Int {
+pub fn food(bird: Bird, seed: Seed) -> Int {
   food_value(seed.energy, seeds.handling(bird.beak, seed) else return 0)
 }
 
