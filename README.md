@@ -55,7 +55,8 @@ A morning is worked out in ticks of five seconds, and leaves a *film* of who sat
 **Advice is about something real, and can be followed.**
 - *Proved:* Giving advice never crashes, for any bird on any morning. Every hungry bird is given a reason, and no fed bird is. If the reason is that nothing suited, the bird could eat from no feeder. If it's the open ground, the bird could eat from one. If it's that the seed ran out, a feeder that it could eat from ended empty. Only a bully is blamed for bullying, and the hawk only on a morning that had one.
 - *Proved, of advice about cover or seed that ran out:* The bird's best feeder and its empty ones are found as [Advice](#advice) says. Brush or a move is suggested just when the best feeder is over 2.0 m from cover. Otherwise the seeds that are offered are just those that are more food for that bird. Another pile or feeder is only suggested if one is left to add. A hopper or a seed that's suggested is one that the bird can use, and isn't what that feeder has already.
-- *Only tested:* Which reason cost a bird the most, and so which advice it gets. That it really was crowded out, slowed by its seed, or kept away by that bully. The words, and that they're about the right feeder and morning. That there is a better seed, or food that the bully can't use, when the advice says to find one.
+- *Proved, of advice about time on the perch:* A slow seed is only blamed if the bird took a seed that's less Food for it than another of the six. It's only said to have eaten only the best if it took none such. The feeder to move is then the one that it visited most, just when that's over 2.0 m from cover.
+- *Only tested:* Which reason cost a bird the most, and so which advice it gets. That it really was crowded out, slowed by its seed, or kept away by that bully. The words, and that they're about the right feeder and morning. That there is food that the bully can't use, when the advice says to find some.
 
 **A what-if is just what would have happened.**
 - *Proved:* The mornings that are compared are the last seven that are in the book, or all if there are fewer, newest first. Each has figures, and can be watched as a what-if, just when it still replays. A morning that's still to come can't be tried. A what-if is that day's morning, worked out as a real one is, with the garden that it's given. With the morning's own garden it's the real morning in every detail, and no bird's share changes.
@@ -108,6 +109,8 @@ At 8:00, each hungry bird gets advice about whatever cost it the most of its mor
 - It suggests a hopper if the bird can use one, in place of the first of those feeders that isn't a hopper.
 - It suggests another feeder if fewer than four are hung.
 - If neither applies, it suggests changing another feeder's seed, and lists the other seeds that the bird eats. Of the feeders that hold the bird, it prefers one whose seed the bird can't open, and then the one nearest cover. If no other feeder holds the bird, it says to make one a tray too. If all four ran out, it suggests a different seed in the one nearest cover.
+
+**If it lost the most time on the perch,** it's told to find a seed that's more food for the work. But if it took no seed that's less Food for it than the best of the six, the advice is "Ate only the best seed, but ran out of morning." If the feeder that it visited most is over 2.0 m from cover, that goes on as in "Tray B was 11.5 m from cover. Move it a little nearer." Ties go to the earliest letter, and a visit counts even if it took no seed.
 
 **If a bully kept it away,** the advice is to offer something that the bully can't use. Admiral can use all that Rufus can, so for him it's to offer the food in two places.
 

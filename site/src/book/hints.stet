@@ -22,7 +22,19 @@ pub fn advice(of: Morning, bird: Bird) -> Text? {
     :crowded =>
       "Kept losing out on a perch. Tempt the others elsewhere with a seed that they like more."
     :slow_seed => "Spent too long opening each seed. Find one that's more food for the work."
+    :out_of_time => time_advice(of, bird)
   }
+}
+
+fn time_advice(of: Morning, bird: Bird) -> Text {
+  ran_out = "Ate only the best seed, but ran out of morning."
+  index = remedies.feeder_to_move(of.garden, bird, of.station.visits) else return ran_out
+  "{ran_out} {distance_text(of.garden, index)} Move it a little nearer."
+}
+
+fn distance_text(layout: Garden, index: Size) -> Text {
+  feeder = layout.feeders[index]
+  "{feeder.title(index)} was {in_meters(layout.exposure(feeder.spot))} from cover."
 }
 
 fn risk_advice(layout: Garden, bird: Bird) -> Text {
@@ -31,9 +43,8 @@ fn risk_advice(layout: Garden, bird: Bird) -> Text {
 
   index = remedies.best_feeder(layout, bird) else panic("a bird feared food that it can't eat")
   feeder = layout.feeders[index]
-  title = feeder.title(index)
-  too_far = "{title} was {in_meters(layout.exposure(feeder.spot))} from cover."
-  too_poor = "{title}'s seed wasn't worth the risk"
+  too_far = distance_text(layout, index)
+  too_poor = "{feeder.title(index)}'s seed wasn't worth the risk"
   match remedies.for_risk(layout, bird, feeder) {
     :pile_brush => "{too_far} Pile some brush right beside it."
     :move_nearer => "{too_far} Move it nearer, or move a brush pile beside it."

@@ -7,7 +7,14 @@ import ./remedies { food }
 import ./seeds { Seed }
 import ./visitor { Errand }
 
-pub type Obstacle = nothing_suits | seed_gone | too_exposed | bullied_by(Bird) | crowded | slow_seed
+pub type Obstacle =
+  | nothing_suits
+  | seed_gone
+  | too_exposed
+  | bullied_by(Bird)
+  | crowded
+  | slow_seed
+  | out_of_time
 
 // What the advice for each obstacle relies on.
 pub spec fn Obstacle.is_real(self, of: Morning, bird: Bird) -> Bool {
@@ -18,6 +25,7 @@ pub spec fn Obstacle.is_real(self, of: Morning, bird: Bird) -> Bool {
     :bullied_by(bully) => :afraid_of(bully)
     :crowded => return true
     :slow_seed => return could_have_eaten_better(of, bird)
+    :out_of_time => return not could_have_eaten_better(of, bird)
   }
 
   why.is_real(bird, of.garden, of.forecast, of.station.stock)
@@ -40,16 +48,18 @@ pub fn main_obstacle(of: Morning, bird: Bird) -> Obstacle? {
 
   if of.percent_fed(bird, last_tick) == 100 { return none }
 
+  // Even the best seed loses some time on the perch, but then there's no other to send the bird
+  // for.
+  on_perch = if ate_only_the_best(of, bird) { Obstacle.out_of_time } else { Obstacle.slow_seed }
   var ticks_lost = Map<Obstacle, Int>()
-  ticks_lost[:slow_seed] = ticks_lost_to_slow_seed(of, bird)
+  ticks_lost[on_perch] = ticks_lost_to_slow_seed(of, bird)
 
   // The rest that follows a flight is put down to whatever caused the flight.
   var cause: Obstacle? = none
   for tick in 0..last_tick + 1 {
-    invariant every found, lost in ticks_lost { found == :slow_seed or lost <= tick }
-    invariant if cause is some(found) { found != :slow_seed and found.is_real(of, bird) }
-    invariant ticks_lost.has(:slow_seed)
-      and every found, _ in ticks_lost { found.is_real(of, bird) }
+    invariant every found, lost in ticks_lost { found == on_perch or lost <= tick }
+    invariant if cause is some(found) { found != on_perch and found.is_real(of, bird) }
+    invariant ticks_lost.has(on_perch) and every found, _ in ticks_lost { found.is_real(of, bird) }
 
     match of.visitor(bird, tick).activity {
       :feeding(_) => cause = none
@@ -82,6 +92,15 @@ fn behind_wait(hindrance: Hindrance) -> Obstacle? {
     :no_perch => :crowded
     :content | :hawk => none
   }
+}
+
+fn ate_only_the_best(of: Morning, bird: Bird) -> Bool {
+  claim result == not could_have_eaten_better(of, bird)
+
+  of.station.visits.filter(it => it.bird == bird and it.seeds > 0).all(visit => {
+    taken = of.garden.feeders[visit.perch.feeder].seed
+    Seed.all.all(seed => food(bird, seed) <= food(bird, taken))
+  })
 }
 
 // How much sooner the bird would have eaten what it did, with the best seed for its beak.

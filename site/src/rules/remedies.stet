@@ -5,6 +5,7 @@ import ./feeders { Feeder, Style }
 import ./garden { Garden, max_brush_piles, max_feeders }
 import ./seeds { Seed }
 import ./spot { spruce }
+import ./station { Visit }
 
 // A feeder that's no further than this from cover, in decimeters, is as good as beside it.
 const beside_cover = 20
@@ -71,6 +72,31 @@ pub fn for_risk(garden: Garden, bird: Bird, feeder: Feeder) -> RiskRemedy {
 
   better = Seed.all.filter(seed => food(bird, seed) > food(bird, feeder.seed))
   if better.is_empty() { :wait_out_hawk } else { :better_seed(better) }
+}
+
+fn visits_to(index: Int, bird: Bird, visits: [Visit]) -> Int {
+  visits.count(it => it.bird == bird and it.perch.feeder == index)
+}
+
+// The bird came to this feeder, and to no other more often. Ties go to the earliest letter.
+spec fn is_most_visited(index: Int, garden: Garden, bird: Bird, visits: [Visit]) -> Bool {
+  most = visits_to(index, bird, visits)
+  most > 0 and every at in 0..garden.feeders.size {
+    visits_to(at, bird, visits) < most or (visits_to(at, bird, visits) == most and index <= at)
+  }
+}
+
+// For a bird that ran out of morning: the feeder that it visited most, if that's far from cover.
+pub fn feeder_to_move(garden: Garden, bird: Bird, visits: [Visit]) -> Size? {
+  claim if result is some(index) { index < garden.feeders.size }
+  claim every index, feeder in garden.feeders {
+    (result == index)
+      == (is_most_visited(index, garden, bird, visits) and garden.exposure(feeder.spot) > 20)
+  }
+
+  favorite = try every_feeder(garden).min_by(index => (-visits_to(index, bird, visits), index))
+  is_far = garden.exposure(garden.feeders[favorite].spot) > beside_cover
+  if is_far and visits_to(favorite, bird, visits) > 0 { favorite } else { none }
 }
 
 // Whether some feeder could be hung that this bird can eat from, and the bully can't.

@@ -1,3 +1,4 @@
+import ./perches { Perch }
 import ./samples { feeder }
 import ./spot { Spot }
 
@@ -38,4 +39,22 @@ test "of two feeders that are no use to the bird, the one nearer cover is change
   sheltered = Garden { ..four_hung, brush_piles: [Spot { x: 116, y: 30 }] }
   expect for_shortage(four_hung, :topsy, [0]) is :change_seed(1, _, _)
   expect for_shortage(sheltered, :topsy, [0]) is :change_seed(3, _, _)
+}
+
+fn calls(bird: Bird, feeders: [Size]) -> List<Visit> {
+  feeders.map(index => {
+    Visit { bird, perch: Perch { feeder: index, slot: 0 }, from: 0, to: 1, seeds: 0, ending: :hawk }
+  })
+}
+
+test "the feeder to move is the bird's most visited, then the earliest, if it's over 2.0 m out" {
+  // These are 2.0, 2.1 and 5.4 m from the spruce.
+  layout = Garden {
+    feeders: [(26, 2), (6, 23), (60, 2)].map(((x, y)) => feeder(x, y, :tray, :hearts)),
+  }
+
+  expect feeder_to_move(layout, :mabel, calls(:mabel, [1, 2, 2]) + calls(:pip, [1, 1])) == 2
+  expect feeder_to_move(layout, :mabel, calls(:mabel, [2, 1])) == 1
+  expect feeder_to_move(layout, :mabel, calls(:mabel, [2, 0])) is none
+  expect feeder_to_move(layout, :mabel, calls(:pip, [2])) is none
 }
