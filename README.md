@@ -156,7 +156,8 @@ A browser has no lock on its storage, so one window's save of the book can repla
 
 These limits remain:
 - A day only holds one morning. If two windows finish the same day at once, the first is kept, and the second is dropped with a notice.
-- A window that stalls for over ten seconds in the middle of a save can still undo what another did meanwhile. So can one whose save meets a change for which the storage had no room for a slip.
+- A window that stalls for over ten seconds in the middle of a save can still undo what another did meanwhile.
+- If the storage is too full for a slip, that change can be undone by another window's save at the same moment.
 - A window that's still running a release from before slips leaves none, so reload it. Its change can be lost in a race, and a morning that it tears out comes back if that morning's slip is still there. The same goes for a book that's replaced by hand.
 
 ## Labels
