@@ -1,7 +1,8 @@
 import json
 import test_tabs { becomes_true, css, open_tab }
 import ./helpers {
-  heading, notes_show_their_end, open_book, open_comparison, open_with, skip_morning,
+  heading, notes_show_their_end, open_book, open_comparison, open_with, play_to_eight, play_until,
+  skip_morning,
 }
 import ./rules/samples { book_of, kind_garden, old_book, spoiled }
 
@@ -46,15 +47,8 @@ test "whatever the notes hold, the keyboard can scroll to their end on a small l
       tab.press_in("Tray A", "enter")
       tab.click("Hulled hearts")
     }
-    "mind" => {
-      tab.click("Watch the morning")
-      tab.click("Pause")
-      tab.type("Time", "400")
-    }
-    "verdict" => {
-      tab.click("Watch the morning")
-      tab.click("Skip to 8:00")
-    }
+    "mind" => play_until(tab, 400)
+    "verdict" => play_to_eight(tab)
     else => {}
   }
 
@@ -75,8 +69,7 @@ test "a bird in the spruce can be chosen before the morning starts" {
 test "a double click on Arrange for tomorrow doesn't press the button that replaces it" {
   tab = open_tab("/")
   tab.click("Pile brush")
-  tab.click("Watch the morning")
-  tab.click("Skip to 8:00")
+  play_to_eight(tab)
   tab.resize(each(1280, 390), 800)
   tab.double_click("Arrange for tomorrow")
   expect tab.count(css(".brush-pile")) == 1

@@ -1,29 +1,19 @@
 // The page on a phone that's held sideways.
 import json
-import test_tabs { BoundingBox, BrowserTab, css, open_blank_tab }
-import ./helpers { encloses, skip_morning, total }
+import test_tabs { BoundingBox, BrowserTab, css }
+import ./helpers { Screen, encloses, play_to_eight, skip_morning, time, total }
 import ./rules/garden { Garden }
 import ./rules/samples { book_of, first_garden_with, kind_garden, spoiled }
 
 with test_tabs
 
-data Phone { tab: BrowserTab, width: Int, height: Int }
-
-fn Phone.new(width: Int, height: Int, has_touch: Bool = true) -> Phone {
-  tab = open_blank_tab()
-  if has_touch { tab.add_touch_screen() }
-  tab.resize(width, height)
-  tab.visit("/")
-  Phone { tab, width, height }
-}
-
-fn Phone.resize(self, width: Int, height: Int) -> Phone {
+fn Screen.resize(self, width: Int, height: Int) -> Screen {
   @tab.resize(width, height)
-  Phone { tab: @tab, width, height }
+  Screen { tab: @tab, width, height }
 }
 
 // Whether all of every match is on the screen.
-fn Phone.shows(self, target: Str) -> Bool {
+fn Screen.shows(self, target: Str) -> Bool {
   screen = BoundingBox { x: 0.0, y: 0.0, width: F64(@width), height: F64(@height) }
   @tab.bounding_boxes(target).all(box => encloses(screen, box))
 }
@@ -32,7 +22,7 @@ fn picture() -> Text { css("[aria-label='The garden']") }
 
 test "the page opens with the garden, the forecast and the controls all on the screen" {
   (width, height, widest) = each((844, 390, 633.0), (667, 375, 500.0), (932, 430, 699.0))
-  phone = Phone(width, height)
+  phone = Screen(width, height)
   expect phone.shows(picture()) and phone.tab.bounding_box(picture()).width <= widest
   expect phone.shows(css(".forecast", text: "Morning 1. Mild, 1 °C."))
   expect not phone.tab.is_visible("Download the old book")
@@ -42,7 +32,7 @@ test "the page opens with the garden, the forecast and the controls all on the s
 }
 
 test "a morning is watched with the garden and its controls on the screen" {
-  phone = Phone(667, 375)
+  phone = Screen(667, 375)
   phone.tab.tap("Watch the morning")
   for target in [picture(), "Pause", css(".time"), "Time", "1×", "3×", "10×", "Skip to 8:00"] {
     expect phone.shows(target)
@@ -56,7 +46,7 @@ test "a morning is watched with the garden and its controls on the screen" {
 }
 
 test "a feeder stays under the finger that drags it, and the page stays still" {
-  tab = Phone(844, 390).tab
+  tab = Screen(844, 390).tab
   (glass, start) = (tab.bounding_box(picture()), tab.bounding_box("Hopper A"))
   (x, y) = (start.x - glass.x + start.width / 2.0, start.y - glass.y + start.height / 4.0)
   tab.finger_down(css(".glass"), x, y)
@@ -73,12 +63,12 @@ test "a feeder stays under the finger that drags it, and the page stays still" {
 }
 
 test "turning the phone leaves a paused morning as it was, and in view" {
-  var phone = Phone(390, 800)
+  var phone = Screen(390, 800)
   phone.tab.tap("Watch the morning")
   phone.tab.tap("Pause")
   phone.tab.type("Time", "200")
   for _ in 0..3 {
-    expect phone.tab.texts(css(".time")) == ["7:16"] and phone.tab.is_visible("Play")
+    expect time(phone.tab) == "7:16" and phone.tab.is_visible("Play")
     expect phone.shows(picture()) and not phone.tab.overflows_horizontally(css("html"))
     phone = phone.resize(phone.height, phone.width)
   }
@@ -88,7 +78,7 @@ test "turning the phone leaves a paused morning as it was, and in view" {
 const screens =
   [667, 720, 769, 844, 932].flat_map(width => [375, 400, 430].map(height => (width, height)))
 
-fn Phone.expect_all_in_view(self) {
+fn Screen.expect_all_in_view(self) {
   garden = @tab.bounding_box(picture())
   expect @shows(picture()) and @shows(css(".forecast")) and @shows(css(".sill"))
   expect (garden.width / garden.height - 1.6).abs() < 0.001
@@ -105,7 +95,7 @@ fn Phone.expect_all_in_view(self) {
 
 test "on any sideways screen it's all in view, while arranging, while watching and at 8:00" {
   set_time_limit(240s)
-  phone = Phone(667, 375, has_touch: each(true, false))
+  phone = Screen(667, 375, has_touch: each(true, false))
   for control in ["Hang a feeder", "Watch the morning", "Skip to 8:00", "Arrange for tomorrow"] {
     phone.tab.click(control)
     for (width, height) in screens { phone.resize(width, height).expect_all_in_view() }
@@ -114,7 +104,7 @@ test "on any sideways screen it's all in view, while arranging, while watching a
 
 test "it's all in view with the longest forecast, and on coming back from the book" {
   set_time_limit(120s)
-  phone = Phone(667, 375)
+  phone = Screen(667, 375)
   for _ in 0..5 { skip_morning(phone.tab) }
   phone.tab.click("Mornings")
   for control in ["Restore morning 1's garden", "Watch morning 5"] {
@@ -126,7 +116,7 @@ test "it's all in view with the longest forecast, and on coming back from the bo
 }
 
 test "nothing in the garden is smaller than on an upright phone" {
-  phone = Phone(390, 800)
+  phone = Screen(390, 800)
   parts = css(".glass, .name-tag text, .feeder-tag, .tape text")
   upright = phone.tab.bounding_boxes(parts)
   for (width, height) in screens {
@@ -138,7 +128,7 @@ test "nothing in the garden is smaller than on an upright phone" {
 }
 
 // Swipes up by 200 pixels, at that fraction of the screen's width. Returns how far the page moved.
-fn Phone.swipe(self, across: F64) -> F64 {
+fn Screen.swipe(self, across: F64) -> F64 {
   @tab.hover(css("h1"))
   top = @tab.bounding_box(picture()).y
   @tab.finger_down(css("main"), across * F64(@width), 250.0)
@@ -149,7 +139,7 @@ fn Phone.swipe(self, across: F64) -> F64 {
 
 test "a swipe in the quarter beside the garden scrolls the page, and one on the garden doesn't" {
   set_time_limit(120s)
-  phone = Phone(each(667, 932), each(375, 430))
+  phone = Screen(each(667, 932), each(375, 430))
   expect phone.swipe(0.3) == 0.0
 
   // How far Chromium scrolls for a swipe depends on how busy the machine is.
@@ -158,9 +148,8 @@ test "a swipe in the quarter beside the garden scrolls the page, and one on the 
 
 test "the notes, the regulars and the book can be read to their ends, by only scrolling down" {
   set_time_limit(120s)
-  phone = Phone(667, 375)
-  phone.tab.click("Watch the morning")
-  phone.tab.click("Skip to 8:00")
+  phone = Screen(667, 375)
+  play_to_eight(phone.tab)
   for end in ["Pip", css("aside li:last-child"), css(".profile:last-child")] {
     for _ in 0..30 {
       if phone.shows(end) { break }
@@ -180,7 +169,7 @@ test "the notes, the regulars and the book can be read to their ends, by only sc
 }
 
 test "the notice of an unread book fits above the garden, and can be scrolled out of the way" {
-  phone = Phone(667, 375)
+  phone = Screen(667, 375)
   phone.tab.store(:local, "journal", "not a book")
   for (width, height) in [(1280, 720), (360, 740), (667, 375)] {
     expect phone.resize(width, height).shows(css(".unread-book, .unread-book > *"))
@@ -197,7 +186,7 @@ test "the notice of an unread book fits above the garden, and can be scrolled ou
 }
 
 // Opens the comparison on eight mornings in the first garden.
-fn Phone.compare(self, layout: Garden, lost_days: [Int] = []) {
+fn Screen.compare(self, layout: Garden, lost_days: [Int] = []) {
   @tab.store(:local, "journal", json.encode(spoiled(book_of(8), lost_days)))
   @tab.store(:local, "garden", json.encode(layout))
   @tab.click("What if?")
@@ -205,7 +194,7 @@ fn Phone.compare(self, layout: Garden, lost_days: [Int] = []) {
 
 test "on any sideways screen it's all in view, with the comparison open and in a what-if" {
   set_time_limit(240s)
-  phone = Phone(667, 375, has_touch: each(true, false))
+  phone = Screen(667, 375, has_touch: each(true, false))
   phone.compare(kind_garden(), lost_days: [3])
   for (width, height) in screens {
     phone.resize(width, height).expect_all_in_view()
@@ -226,7 +215,7 @@ test "on any sideways screen it's all in view, with the comparison open and in a
 test "the total is on the screen with the whole garden, and so is a what-if's forecast" {
   set_time_limit(120s)
   (width, height) = each((1280, 720), (390, 800), (360, 640), (667, 375))
-  phone = Phone(width, height, has_touch: width < 1280)
+  phone = Screen(width, height, has_touch: width < 1280)
   phone.compare(first_garden_with(:peanuts))
   expect total(phone.tab) == "29 of 84 breakfasts with this garden. The book has 16."
   expect phone.shows(picture()) and phone.shows(css(".total"))
@@ -241,7 +230,7 @@ test "the total is on the screen with the whole garden, and so is a what-if's fo
 }
 
 test "on a laptop, the total stays on the screen while a seed is chosen" {
-  laptop = Phone(1280, 720, has_touch: false)
+  laptop = Screen(1280, 720, has_touch: false)
   laptop.compare(Garden.first())
   laptop.tab.click("Hopper A")
   laptop.tab.click("Hulled hearts")
@@ -251,7 +240,7 @@ test "on a laptop, the total stays on the screen while a seed is chosen" {
 
 test "Tear out, its question and both answers fit the screen, either way up" {
   set_time_limit(240s)
-  phone = Phone(390, 800, has_touch: each(true, false))
+  phone = Screen(390, 800, has_touch: each(true, false))
   phone.tab.store(:local, "journal", json.encode(book_of(8)))
   phone.tab.click("Mornings")
   question = "Tear out morning 8? This can't be undone."

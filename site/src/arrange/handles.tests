@@ -1,7 +1,6 @@
-import json
 import random
-import test_tabs { BrowserTab, css, open_blank_tab }
-import ../helpers { open_with }
+import test_tabs { BrowserTab, css }
+import ../helpers { Screen, open_with, saved_garden }
 import ../rules/feeders { Style }
 import ../rules/samples { feeder }
 
@@ -16,10 +15,6 @@ const pile_middle = Point(0.0, -22.0)
 fn foot(x: Int, y: Int) -> Point { stage.point_of(Spot.nearest_to(x, y)) }
 
 fn chosen(tab: BrowserTab) -> Text { tab.texts(css("aside:has(button) > header h2")).join("") }
-
-fn saved(tab: BrowserTab) -> Garden {
-  json.decode<Garden>(tab.stored(:local, "garden") else panic("it's saved"))
-}
 
 // Presses a point, lets go after moving `by`, and returns the title of the piece that's chosen.
 fn press(tab: BrowserTab, at: Point, by: Point = Point(0.0, 0.0), is_finger: Bool = false) -> Text {
@@ -38,15 +33,6 @@ fn press(tab: BrowserTab, at: Point, by: Point = Point(0.0, 0.0), is_finger: Boo
   chosen(tab)
 }
 
-fn open_phone(layout: Garden) -> BrowserTab {
-  tab = open_blank_tab()
-  tab.add_touch_screen()
-  tab.resize(390, 800)
-  tab.store(:local, "garden", json.encode(layout))
-  tab.visit("/")
-  tab
-}
-
 const two_meters_right = Point(140.0, 0.0)
 
 test "a tray in front of a hopper is the one that's chosen, dragged and deleted" {
@@ -54,11 +40,11 @@ test "a tray in front of a hopper is the one that's chosen, dragged and deleted"
   tab = open_with(Garden { feeders: [hopper, tray] })
   expect press(tab, foot(50, 32) + millet) == "Tray B"
   expect press(tab, foot(50, 32) + millet, by: two_meters_right) == "Tray B"
-  expect saved(tab).feeders == [hopper, feeder(70, 32, :tray, :millet)]
+  expect saved_garden(tab).feeders == [hopper, feeder(70, 32, :tray, :millet)]
   tab.click("Undo")
   expect press(tab, foot(50, 32) + millet) == "Tray B"
   tab.press("delete")
-  expect saved(tab).feeders == [hopper]
+  expect saved_garden(tab).feeders == [hopper]
   tab.click("Undo")
   for part in [hopper_letter, glass] {
     expect press(tab, foot(50, 14) + part) == "Hopper A"
@@ -83,12 +69,12 @@ test "of two feeders in line, the glass of the one in front chooses it" {
 test "a pile that shows above a tray is picked up there, by mouse or finger" {
   is_finger = each(false, true)
   layout = Garden { ..Garden.first(), brush_piles: [Spot { x: 86, y: 2 }] }
-  tab = if is_finger { open_phone(layout) } else { open_with(layout) }
+  tab = if is_finger { Screen(390, 800, layout: layout).tab } else { open_with(layout) }
   expect press(tab, foot(86, 2) + pile_middle, is_finger: is_finger) == "Brush pile 1"
   expect press(tab, foot(86, 22) + millet, is_finger: is_finger) == "Tray B"
   expect press(tab, foot(86, 2) + pile_middle, by: two_meters_right, is_finger: is_finger)
     == "Brush pile 1"
-  expect saved(tab) == Garden { ..layout, brush_piles: [Spot { x: 106, y: 2 }] }
+  expect saved_garden(tab) == Garden { ..layout, brush_piles: [Spot { x: 106, y: 2 }] }
 }
 
 test "a near miss still picks a feeder, and open snow picks nothing" {
@@ -185,7 +171,7 @@ test "in any crowd, by mouse or finger, a press and the keys go to the piece tha
   seed = each(0..8)
   var rng = random.new(seed)
   (layout, is_phone) = (crowded_garden(edit rng), seed % 2 == 1)
-  tab = if is_phone { open_phone(layout) } else { open_with(layout) }
+  tab = if is_phone { Screen(390, 800, layout: layout).tab } else { open_with(layout) }
   layers = layers_from_front(layout, is_phone)
   var presses = 0
   for layer in layers {

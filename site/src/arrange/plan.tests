@@ -1,6 +1,5 @@
-import json
 import test_tabs { BrowserTab, css, open_tab }
-import ../helpers { open_with }
+import ../helpers { open_with, saved_garden }
 
 with test_tabs
 
@@ -72,10 +71,6 @@ test "the arrow keys bring a feeder as near to brush as a drag can" {
   expect tapes(tab)[0] == "1.6 m"
 }
 
-fn saved_pile(tab: BrowserTab) -> Spot {
-  json.decode<Garden>(tab.stored(:local, "garden") else panic("it's saved")).brush_piles[0]
-}
-
 test "the arrow keys can take a piece to any spot on the lawn" (to: Spot) {
   set_time_limit(120s)
   if not Garden {}.has_room(to) { return }
@@ -83,7 +78,7 @@ test "the arrow keys can take a piece to any spot on the lawn" (to: Spot) {
 
   // Moving across first keeps it clear of the spruce.
   for _ in 0..30 {
-    at = saved_pile(tab)
+    at = saved_garden(tab).brush_piles[0]
     if at == to { break }
     (gap, less, more) = if at.x != to.x {
       (to.x - at.x, "left", "right")
@@ -95,7 +90,7 @@ test "the arrow keys can take a piece to any spot on the lawn" (to: Spot) {
     tab.press_in("Brush pile 1", if gap.abs() >= 10 { "shift+{arrow}" } else { arrow })
   }
 
-  expect saved_pile(tab) == to
+  expect saved_garden(tab).brush_piles[0] == to
 }
 
 test "the editor lists who can eat from a feeder as it's changed" {

@@ -1,5 +1,5 @@
 import test_tabs { BrowserTab, css, open_tab }
-import ../helpers { open_book, skip_morning }
+import ../helpers { open_book, play_to_eight, skip_morning }
 import ../rules/samples { old_book }
 
 with test_tabs
@@ -24,8 +24,7 @@ test "an old morning lists what it did when it was watched, whatever has changed
   set_time_limit(120s)
   tab = open_tab("/")
   for _ in 0..8 { skip_morning(tab) }
-  tab.click("Watch the morning")
-  tab.click("Skip to 8:00")
+  play_to_eight(tab)
   watched = listings(tab)
   expect watched[0].ends_with("visits on morning 9")
   tab.click("Arrange for tomorrow")

@@ -2,7 +2,7 @@
 import json
 import random
 import test_tabs { BrowserTab, css, open_blank_tab, open_tab, wait }
-import ../helpers { ask_about, fill_hopper, heading, listed, skip_morning, tear_out }
+import ../helpers { ask_about, fill_hopper, heading, listed, play_to_eight, skip_morning, tear_out }
 import ../rules/journal { Entry, Journal }
 import ../rules/morning { Morning }
 import ../rules/samples { book_of, book_with, first_garden_with }
@@ -137,7 +137,7 @@ test "of two windows that finish one day at once, the first is kept and the seco
   (first, second) = (windows.tabs[0], windows.tabs[1])
   fill_hopper(second, "Peanuts")
   for tab in windows.tabs {
-    for control in ["Watch the morning", "Skip to 8:00"] { tab.click(control) }
+    play_to_eight(tab)
     wait(20ms)
   }
 

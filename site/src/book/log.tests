@@ -1,20 +1,19 @@
 import test_tabs { BrowserTab, css, open_tab, wait }
-import ../helpers { open_with, paused_at, skip_morning }
+import ../helpers { open_with, paused_at, rows, skip_morning }
 import ../rules/garden { Garden }
 import ../rules/meetings
 import ../rules/samples { feeder }
 
 with test_tabs
 
-fn rows(tab: BrowserTab, columns: Int) -> List<Text> {
-  tab.texts(css("tbody td")).chunks(columns + 1).list().map(cells => cells[..columns].join(" | "))
-}
-
 fn rows_of_all_pages(tab: BrowserTab, columns: Int) -> List<Text> {
-  var all = rows(tab, columns)
+  // The only other cell in a row is the one for Watch.
+  expect tab.count(css(".book td")) == (columns + 1) * tab.count(css(".book tbody tr"))
+
+  var all = rows(tab, "book", columns)
   while tab.is_visible("Next page") and tab.is_enabled("Next page") {
     tab.click("Next page")
-    all += rows(tab, columns)
+    all += rows(tab, "book", columns)
   }
 
   all.sorted()
@@ -60,7 +59,7 @@ test "a visit is written in when it ends, and not before" {
   tab.click("Visits")
   expect tab.is_visible("0 visits on morning 1") and tab.is_visible("Nobody has finished a visit.")
   tab.type("Time", "27")
-  expect rows(tab, 6) == [
+  expect rows(tab, "book", 6) == [
     "7:01 | Mabel | Tray B, millet | 20 s | 3 | Gave way to Spangle",
     "7:01 | Hazel | Hopper A, sunflower | 1 min 15 s | 5 | Fled from Spangle",
     "7:00 | Domino | Hopper A, sunflower | 1 min 30 s | 5 | Gave way to Rufus",
@@ -98,7 +97,7 @@ test "near meetings stay in the book when the morning is wound back, but leave t
   ]
   tab.type("Time", "0")
   expect tab.count(css(".news li")) == 0
-  expect rows(tab, 4).sorted() == [
+  expect rows(tab, "book", 4).sorted() == [
     "7:02 | Domino | Hopper A, sunflower | Domino gave up a perch to Rufus",
     "7:02 | Hazel | Hopper A, sunflower | Hazel fled from Spangle",
     "7:02 | Mabel | Tray B, millet | Mabel gave up a perch to Spangle",

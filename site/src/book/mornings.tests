@@ -1,6 +1,6 @@
 import json
 import test_tabs { css, open_tab }
-import ../helpers { open_book, open_with, skip_morning }
+import ../helpers { heading, open_book, open_with, score, skip_morning }
 import ../rules/samples { book_with, kind_garden }
 
 with test_tabs
@@ -33,10 +33,10 @@ test "watching an old morning in the middle of a new one loses neither, and adds
   tab.click("Watch the morning")
   tab.click("Mornings")
   tab.click("Watch morning 1")
-  expect tab.texts(css(".forecast b")) == ["Morning 1."] and tab.count(css(".brush-pile")) == 0
+  expect heading(tab) == "Morning 1." and tab.count(css(".brush-pile")) == 0
   tab.type("Time", "720")
   tab.click("Arrange for tomorrow")
-  expect tab.texts(css(".forecast b")) == ["Morning 3."] and tab.count(css(".brush-pile")) == 1
+  expect heading(tab) == "Morning 3." and tab.count(css(".brush-pile")) == 1
 }
 
 test "an old garden can be restored, and that can be undone" {
@@ -61,17 +61,17 @@ test "Restore takes its own row's garden, and a morning that it cuts short is st
   tab.click("Mornings")
   tab.click("Restore morning 2's garden")
   expect (tab.count(css(".feeder")), tab.count(css(".brush-pile"))) == (3, 0)
-  expect tab.texts(css(".forecast b")) == ["Morning 5."]
+  expect heading(tab) == "Morning 5."
 }
 
 test "a book with gaps lists and counts just its mornings, each under its own number" {
   tab = open_book(json.encode(book_with([2, 5, 7])))
-  expect tab.texts(css(".forecast b")) == ["Morning 8."]
+  expect heading(tab) == "Morning 8."
   expect tab.texts(css(".profile.admiral dd"))[0] == "2 of 3"
   tab.click("Mornings")
   expect tab.texts(css("tbody td:nth-child(-n + 2)"))
     == ["7", "Bitter cold", "5", "Hard frost, hawk", "2", "Mild"]
   tab.click("Watch morning 5")
   tab.type("Time", "720")
-  expect tab.texts(css(".score")) == ["1 of 12 have had breakfast"]
+  expect score(tab) == "1 of 12 have had breakfast"
 }

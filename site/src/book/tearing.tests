@@ -1,8 +1,8 @@
 import json
 import test_tabs { BrowserTab, css, open_tab }
 import ../helpers {
-  ask_about, fill_hopper, heading, listed, open_book, open_with, paused_at, skip_morning, tear_out,
-  total,
+  ask_about, fill_hopper, heading, listed, open_book, open_with, paused_at, play_to_eight, score,
+  skip_morning, tear_out, time, total,
 }
 import ../rules/journal { Entry, Journal }
 import ../rules/morning { Morning }
@@ -11,8 +11,6 @@ import ../rules/samples { book_of, book_with, first_garden_with, kind_garden, ol
 with test_tabs
 
 fn open_the_eight() -> BrowserTab { open_book(json.encode(book_of(8))) }
-
-fn score(tab: BrowserTab) -> Text { tab.texts(css(".score")).join("") }
 
 fn compared(tab: BrowserTab) -> Text { tab.texts(css(".trials td:first-child")).join(" ") }
 
@@ -71,8 +69,7 @@ test "a torn-out morning's day is played again in another garden" {
   tab = open_the_eight()
   tear_out(tab, 8)
   fill_hopper(tab, "Peanuts")
-  tab.click("Watch the morning")
-  tab.click("Skip to 8:00")
+  play_to_eight(tab)
   expect heading(tab) == "Morning 8." and score(tab) == "5 of 12 have had breakfast"
   expect tab.count(css(".toast")) == 0
   tab.click("Arrange for tomorrow")
@@ -81,11 +78,9 @@ test "a torn-out morning's day is played again in another garden" {
 }
 
 test "a torn-out morning's ribbons can be won again" {
-  tab = open_book(json.encode(book_of(2)))
-  tab.store(:local, "garden", json.encode(kind_garden()))
+  tab = open_with(kind_garden(), book: book_of(2))
   for is_first in [true, false] {
-    tab.click("Watch the morning")
-    tab.click("Skip to 8:00")
+    play_to_eight(tab)
     expect heading(tab) == "Morning 3."
     expect tab.texts(css("aside .won b")) == ["The smallest regular", "Full house"]
     if not is_first { break }
@@ -187,7 +182,7 @@ test "another tab that's arranging follows, and plays on from there" {
 test "a morning that's under way in another tab is written, and doesn't bring a torn-out one back" {
   (tab, other) = (open_the_eight(), paused_at(100))
   tear_out(tab, 8)
-  expect heading(other) == "Morning 9." and other.texts(css(".time")) == ["7:08"]
+  expect heading(other) == "Morning 9." and time(other) == "7:08"
   other.click("Skip to 8:00")
   expect other.count(css(".toast")) == 0 and heading(tab) == "Morning 10."
   expect tab.stored(:local, "journal") == json.encode(book_with([1, 2, 3, 4, 5, 6, 7, 9]))
@@ -264,7 +259,7 @@ test "a tab stops watching a morning that another tears out, but no other mornin
   way = each("just played", "again", "visit", "what-if")
   if way != "just played" { skip_morning(tab) }
   match way {
-    "just played" => for control in ["Watch the morning", "Skip to 8:00"] { tab.click(control) }
+    "just played" => play_to_eight(tab)
     "again" => for control in ["Mornings", "Watch morning 3"] { tab.click(control) }
     "visit" => for control in ["Visits", css("tbody tr:first-child button")] { tab.click(control) }
     else => for control in ["What if?", "Watch the what-if of morning 3"] { tab.click(control) }

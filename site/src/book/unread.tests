@@ -1,5 +1,5 @@
 import test_tabs { BrowserTab, css, open_tab, wait }
-import ../helpers { open_book, skip_morning }
+import ../helpers { heading, open_book, play_to_eight, play_until, skip_morning, time }
 import ../rules/samples { old_book }
 
 with test_tabs
@@ -12,8 +12,6 @@ fn has_notice(tab: BrowserTab) -> Bool {
   is_shown
 }
 
-fn day(tab: BrowserTab) -> Text { tab.texts(css(".forecast b")).join("") }
-
 fn offers(tab: BrowserTab, text: Str) -> Bool {
   if not has_notice(tab) { return false }
   earlier = tab.downloads().size
@@ -24,22 +22,20 @@ fn offers(tab: BrowserTab, text: Str) -> Bool {
 
 test "a book that can't be read is offered until the new book's first morning is written" {
   tab = open_book(torn)
-  expect day(tab) == "Morning 1." and offers(tab, torn)
+  expect heading(tab) == "Morning 1." and offers(tab, torn)
   wait(1m)
   tab.click("Pile brush")
   expect has_notice(tab)
   tab.reload()
   expect offers(tab, torn)
 
-  tab.click("Watch the morning")
-  tab.click("Pause")
-  tab.type("Time", "719")
+  play_until(tab, 719)
   expect offers(tab, torn)
   tab.click("Play")
   wait(1s)
-  expect tab.texts(css(".time")) == ["8:00"] and not has_notice(tab)
+  expect time(tab) == "8:00" and not has_notice(tab)
   tab.reload()
-  expect day(tab) == "Morning 2." and not has_notice(tab)
+  expect heading(tab) == "Morning 2." and not has_notice(tab)
   expect tab.stored(:local, "journal.unread") == torn
 }
 
@@ -74,11 +70,11 @@ test "the old book is still offered while there's no room to save the new one" {
   tab = open_book(torn)
   tab.set_storage_full(true)
   skip_morning(tab)
-  expect day(tab) == "Morning 2." and offers(tab, torn)
+  expect heading(tab) == "Morning 2." and offers(tab, torn)
   expect tab.stored(:local, "journal") == torn
   tab.set_storage_full(false)
   skip_morning(tab)
-  expect day(tab) == "Morning 3." and not has_notice(tab)
+  expect heading(tab) == "Morning 3." and not has_notice(tab)
   expect tab.stored(:local, "journal.unread") == torn
 }
 
@@ -113,11 +109,10 @@ test "a tab that has a good book goes on with it, with no notice" {
   tab = open_tab("/")
   skip_morning(tab)
   tab.store(:local, "journal", "not a book")
-  expect day(tab) == "Morning 2." and not has_notice(tab)
-  tab.click("Watch the morning")
-  tab.click("Skip to 8:00")
+  expect heading(tab) == "Morning 2." and not has_notice(tab)
+  play_to_eight(tab)
   tab.reload()
-  expect day(tab) == "Morning 3." and not has_notice(tab)
+  expect heading(tab) == "Morning 3." and not has_notice(tab)
   expect tab.stored(:local, "journal.unread") == "not a book"
 }
 
@@ -132,7 +127,7 @@ test "an unreadable garden gets no notice" {
   skip_morning(tab)
   tab.store(:local, "garden", "not a garden")
   tab.reload()
-  expect day(tab) == "Morning 2." and not has_notice(tab)
+  expect heading(tab) == "Morning 2." and not has_notice(tab)
   expect tab.texts(css(".tape")) == ["5.2 m to cover", "8.2 m to cover"]
 }
 
@@ -149,5 +144,5 @@ test "a damaged book keeps its morning or is offered" (at: u16, lost: u8, added:
   end = min(start + lost, old_book.size)
   text = "{old_book[..start]}{added}{old_book[end..]}"
   tab = open_book(text)
-  expect if has_notice(tab) { offers(tab, text) } else { day(tab) == "Morning 2." }
+  expect if has_notice(tab) { offers(tab, text) } else { heading(tab) == "Morning 2." }
 }

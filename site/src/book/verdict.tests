@@ -1,6 +1,5 @@
-import json
 import test_tabs { BrowserTab, becomes_true, css }
-import ../helpers { notes_show_their_end, open_book, open_with, paused_at }
+import ../helpers { at_eight, notes_show_their_end, paused_at }
 import ../rules/choice
 import ../rules/feeders { Feeder, Style }
 import ../rules/garden { Garden }
@@ -22,17 +21,13 @@ test "the first morning ends with advice, which is still there while arranging" 
 }
 
 test "a kind garden feeds everyone" {
-  tab = open_with(kind_garden())
-  tab.click("Watch the morning")
-  tab.click("Skip to 8:00")
+  tab = at_eight(kind_garden())
   expect tab.texts(css(".verdict")) == ["Everyone had breakfast"]
   expect tab.texts(css(".score b")) == ["12 of 12"]
 }
 
 test "an empty garden has one complaint, from all twelve" {
-  tab = open_with(Garden {})
-  tab.click("Watch the morning")
-  tab.click("Skip to 8:00")
+  tab = at_eight(Garden {})
   expect (tab.count(css(".hungry li")), tab.count(css(".hungry .portrait"))) == (1, 12)
   expect tab.has_text(css(".hungry li"), "Found nothing to eat.")
 }
@@ -44,7 +39,7 @@ test "the birds that a bully kept away are listed together, with its name" {
 }
 
 test "feeding Pip wins a ribbon, even while others go hungry" {
-  tab = open_with(Garden {
+  tab = at_eight(Garden {
     feeders: [
       feeder(22, 2, :tube, :safflower), feeder(6, 18, :tube, :hearts),
       feeder(120, 40, :hopper, :peanuts), feeder(60, 40, :tube, :peanuts),
@@ -52,17 +47,8 @@ test "feeding Pip wins a ribbon, even while others go hungry" {
     brush_piles: [Spot { x: 76, y: 40 }],
   })
 
-  tab.click("Watch the morning")
-  tab.click("Skip to 8:00")
   expect tab.texts(css(".verdict")) == ["Pip had breakfast, but…"]
   expect tab.texts(css("aside .ribbon b")) == ["The smallest regular"]
-}
-
-fn at_eight(layout: Garden) -> BrowserTab {
-  tab = open_with(layout)
-  tab.click("Watch the morning")
-  tab.click("Skip to 8:00")
-  tab
 }
 
 // A bird's share of breakfast, and the advice on its line of the verdict.
@@ -318,17 +304,10 @@ fn far_tray(x: Int, y: Int, seed: Seed) -> Garden {
   }
 }
 
-fn on_seventh_morning(layout: Garden) -> BrowserTab {
-  tab = open_book(json.encode(book_of(6)))
-  tab.store(:local, "garden", json.encode(layout))
-  for control in ["Watch the morning", "Skip to 8:00"] { tab.click(control) }
-  tab
-}
-
 test "Mabel isn't sent for a better seed when she ate only her best" {
   set_time_limit(120s)
   told = "Ate only the best seed, but ran out of morning. Tray B was 11.5 m from cover. Move it a little nearer."
-  tab = on_seventh_morning(far_tray(120, 20, :hearts))
+  tab = at_eight(far_tray(120, 20, :hearts), book: book_of(6))
   expect outcome(tab, :mabel) == "97%: {told}"
   for control in ["Arrange for tomorrow", "Mabel"] { tab.click(control) }
   expect tab.texts(css("aside .advice")) == ["Hungry on morning 7. {told}"]
@@ -339,6 +318,6 @@ test "Mabel isn't sent for a better seed when she ate only her best" {
 
 test "she's still sent for a better seed when there is one" {
   set_time_limit(120s)
-  expect outcome(on_seventh_morning(far_tray(120, 20, :safflower)), :mabel)
+  expect outcome(at_eight(far_tray(120, 20, :safflower), book: book_of(6)), :mabel)
     == "89%: Spent too long opening each seed. Find one that's more food for the work."
 }

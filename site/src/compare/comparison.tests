@@ -1,17 +1,11 @@
 import test_tabs { BrowserTab, css, open_tab }
-import ../helpers { fill_hopper, open_comparison, skip_morning, tear_out, total }
+import ../helpers { fill_hopper, open_comparison, rows, skip_morning, tear_out, total }
 import ../rules/garden { Garden }
 import ../rules/journal { Entry, Journal }
 import ../rules/morning { Morning }
 import ../rules/samples { book_of, first_garden_with, spoiled }
 
 with test_tabs
-
-fn rows(tab: BrowserTab, table_class: Str, columns: Int) -> List<Text> {
-  tab.texts(css(".{table_class} td:nth-child(-n + {columns})"))
-    .chunks(columns)
-    .map(it => it.join(" | "))
-}
 
 fn lines(tab: BrowserTab) -> List<Text> { rows(tab, "trials", 4) }
 

@@ -1,6 +1,8 @@
 // Watching a what-if, and what's left afterwards.
 import test_tabs { BrowserTab, css, open_tab, wait }
-import ../helpers { fill_hopper, open_comparison, paused_at, skip_morning, total }
+import ../helpers {
+  fill_hopper, heading, open_comparison, paused_at, play_to_eight, score, skip_morning, time, total,
+}
 import ../rules/birds { Bird }
 import ../rules/garden { Garden }
 import ../rules/journal { Entry, Journal }
@@ -12,13 +14,9 @@ with test_tabs
 fn pause_what_if(tab: BrowserTab, day: Int, tick: Int) {
   tab.click("Watch the what-if of morning {day}")
   tab.click("Pause")
-  expect tab.texts(css(".time")) == ["7:00"]
+  expect time(tab) == "7:00"
   tab.type("Time", "{tick}")
 }
-
-fn heading(tab: BrowserTab) -> Text { tab.texts(css(".forecast b")).join("") }
-
-fn score(tab: BrowserTab) -> Text { tab.texts(css(".score")).join("") }
 
 fn book_pages(tab: BrowserTab) -> List<Text> {
   ["Favorites", "Visits", "Near meetings", "Mornings"].flat_map(chapter => {
@@ -54,7 +52,7 @@ test "the hawk's morning is watched with peanuts, and leaves everything as it wa
   tab.type("Time", "239")
   expect tab.count(css(".hawk")) == 0
   tab.type("Time", "240")
-  expect tab.count(css(".hawk")) == 1 and tab.texts(css(".time")) == ["7:20"]
+  expect tab.count(css(".hawk")) == 1 and time(tab) == "7:20"
   expect tab.texts(css(".news li"))[0] == "7:17 Rufus saw Spangle and turned back"
 
   tab.click("Skip to 8:00")
@@ -121,8 +119,7 @@ test "a what-if wins no ribbon, and leaves them all for real mornings to win" {
 
   tab.click("Favorites")
   expect tab.texts(css(".profile.pip dd"))[0] == "0 of 8"
-  tab.click("Watch the morning")
-  tab.click("Skip to 8:00")
+  play_to_eight(tab)
   expect tab.texts(css(".won b")) == ["The smallest regular", "Full house"]
 }
 
@@ -144,14 +141,14 @@ test "a what-if goes on with its own garden while another tab plays and rearrang
   skip_morning(other)
   fill_hopper(other, "Nyjer")
   saved = other.stored(:local, "journal")
-  expect heading(tab) == "What if: morning 1." and tab.texts(css(".time")) == ["7:16"]
+  expect heading(tab) == "What if: morning 1." and time(tab) == "7:16"
   tab.click("Visits")
   expect tab.texts(css(".book h3"))[0].ends_with("visits on morning 2")
 
   tab.click("10×")
   tab.click("Play")
   wait(10s)
-  expect tab.texts(css(".time")) == ["8:00"] and score(tab) == "6 of 12 have had breakfast"
+  expect time(tab) == "8:00" and score(tab) == "6 of 12 have had breakfast"
   expect not tab.screen().contains("Another tab") and tab.stored(:local, "journal") == saved
 
   other.click("Undo")

@@ -19,10 +19,6 @@ fn dawn(garden: Garden, perches: Perches, stock: [Int] = plenty) -> Outlook {
   Outlook { garden, perches, stock, forecast: Forecast { weather: :mild }, tick: 0 }
 }
 
-fn decision(outlook: Outlook, bird: Bird, eaten: Int = 0) -> Decision {
-  outlook.decide(bird, eaten)
-}
-
 test "hunger grows with time, falls with food, and falls more slowly in the cold" {
   nobody = Perches()
   outlook = dawn(sheltered, nobody)
@@ -61,19 +57,19 @@ test "a bird that stays in cover gives the real reason" {
   (nobody, jay, crowd) = (Perches(), at_hopper([:admiral]), at_hopper([:quiff, :topsy]))
   (bare, nyjer_only) = (Garden { feeders: [hopper, tube] }, Garden { feeders: [tube] })
   calm = dawn(sheltered, nobody)
-  expect decision(calm, :pip) == :go(0)
-  expect decision(calm, :pip, eaten: 300) == :stay(:content)
-  expect decision(dawn(sheltered, jay), :pip) == :stay(:afraid_of(:admiral))
-  expect decision(dawn(sheltered, crowd), :pip) == :stay(:no_perch)
-  expect decision(dawn(sheltered, nobody, stock: [0, 9]), :pip) == :stay(:seed_gone)
-  expect decision(dawn(bare, nobody), :pip) == :stay(:too_exposed)
-  expect decision(dawn(nyjer_only, nobody), :bishop) == :stay(:nothing_suits)
+  expect calm.decide(:pip, 0) == :go(0)
+  expect calm.decide(:pip, 300) == :stay(:content)
+  expect dawn(sheltered, jay).decide(:pip, 0) == :stay(:afraid_of(:admiral))
+  expect dawn(sheltered, crowd).decide(:pip, 0) == :stay(:no_perch)
+  expect dawn(sheltered, nobody, stock: [0, 9]).decide(:pip, 0) == :stay(:seed_gone)
+  expect dawn(bare, nobody).decide(:pip, 0) == :stay(:too_exposed)
+  expect dawn(nyjer_only, nobody).decide(:bishop, 0) == :stay(:nothing_suits)
 }
 
 test "a hawk keeps everyone in, and afterward cover seems twice as far" {
   nobody = Perches()
   alarm = Outlook { ..dawn(sheltered, nobody), forecast: Forecast { weather: :mild, hawk_at: 0 } }
-  expect decision(alarm, :admiral) == :stay(:hawk)
+  expect alarm.decide(:admiral, 0) == :stay(:hawk)
   expect Outlook { ..alarm, tick: 179 }.prospect(:pip, 0)?.exposure == 40
   expect Outlook { ..alarm, tick: 180 }.prospect(:pip, 0)?.exposure == 20
 }
@@ -82,7 +78,7 @@ test "at a hunger of 20 a bird has to go, and below that only a bully does" {
   nobody = Perches()
   calm = dawn(sheltered, nobody)
   expect [478, 479].map(eaten => calm.hunger(:rufus, eaten)) == [20, 19]
-  expect decision(calm, :rufus, eaten: 478) == :go(0)
-  expect decision(calm, :rufus, eaten: 479) == :stay(:content)
-  expect decision(calm, :admiral, eaten: 900) == :go(0)
+  expect calm.decide(:rufus, 478) == :go(0)
+  expect calm.decide(:rufus, 479) == :stay(:content)
+  expect calm.decide(:admiral, 900) == :go(0)
 }

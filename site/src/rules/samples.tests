@@ -43,10 +43,17 @@ pub fn first_garden_with(seed: Seed) -> Garden {
   layout
 }
 
-// A book of this many mornings, all in the first garden.
-pub fn book_of(mornings: Size) -> Journal {
-  Journal { entries: List.filled_by(mornings, i => Entry(Morning(Garden.first(), i + 1))) }
+// A book of just these mornings, all in the first garden. The newest is given last.
+pub fn book_with(days: [Size]) -> Journal {
+  Journal {
+    entries: List.filled_by(days.last() else 0, i => {
+      if days.has(i + 1) { some(Entry(Morning(Garden.first(), i + 1))) } else { none }
+    }),
+  }
 }
+
+// The same, with every morning from the first.
+pub fn book_of(mornings: Size) -> Journal { book_with(List.filled_by(mornings, i => Size(i + 1))) }
 
 // The same book, but with these mornings no longer replaying.
 pub fn spoiled(take book: Journal, days: [Int]) -> Journal {
@@ -55,13 +62,4 @@ pub fn spoiled(take book: Journal, days: [Int]) -> Journal {
   }
 
   book
-}
-
-// A book of just these mornings, all in the first garden. The newest is given last.
-pub fn book_with(days: [Size]) -> Journal {
-  Journal {
-    entries: List.filled_by(days.last() else 0, i => {
-      if days.has(i + 1) { some(Entry(Morning(Garden.first(), i + 1))) } else { none }
-    }),
-  }
 }

@@ -1,10 +1,8 @@
 import test_tabs { BrowserTab, css, open_tab, wait }
-import ../helpers { paused_at, skip_morning }
+import ../helpers { heading, paused_at, score, skip_morning, time }
 import ../rules/garden { Garden }
 
 with test_tabs
-
-fn time(tab: BrowserTab) -> Text { tab.texts(css(".time")).join("") }
 
 test "a morning plays, pauses, speeds up and stops at eight" {
   tab = open_tab("/")
@@ -73,16 +71,14 @@ test "the forecast's snow and hawk turn up" {
   expect tab.count(css(".hawk")) == 1
 }
 
-fn day(tab: BrowserTab) -> Text { tab.texts(css(".forecast b")).join("") }
-
 test "a finished morning outlasts a reload, and a half-watched one starts over" {
   tab = open_tab("/")
   skip_morning(tab)
   tab.click("Watch the morning")
   tab.type("Time", "400")
   tab.reload()
-  expect day(tab) == "Morning 2."
-  expect tab.texts(css(".score")) == ["3 of 12 were fed on morning 1"]
+  expect heading(tab) == "Morning 2."
+  expect score(tab) == "3 of 12 were fed on morning 1"
 }
 
 const clash = "Another tab has already written morning 1 in the book."
@@ -94,13 +90,13 @@ test "a morning is written once, though it's finished twice here and again in an
   tab.click("Skip to 8:00")
   expect tab.is_visible(clash) and not other.is_visible(clash)
   tab.click("Arrange for tomorrow")
-  expect day(tab) == "Morning 2."
+  expect heading(tab) == "Morning 2."
 }
 
 test "a tab that's being arranged follows the mornings of another" {
   (tab, other) = (open_tab("/"), open_tab("/"))
   skip_morning(other)
-  expect tab.texts(css(".score")) == ["3 of 12 were fed on morning 1"]
+  expect score(tab) == "3 of 12 were fed on morning 1"
 }
 
 test "the days go on when nothing can be saved" {
@@ -109,5 +105,5 @@ test "the days go on when nothing can be saved" {
   tab.click("Pile brush")
   skip_morning(tab)
   skip_morning(tab)
-  expect day(tab) == "Morning 3." and tab.count(css(".brush-pile")) == 1
+  expect heading(tab) == "Morning 3." and tab.count(css(".brush-pile")) == 1
 }
