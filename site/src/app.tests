@@ -28,16 +28,6 @@ test "sunflower is worth a third as much to Pip as the best food is to anyone" {
   expect tab.attribute(css(".handling li:first-child .meter span"), "style") == "width: 33%;"
 }
 
-test "the page fits a phone" {
-  tab = open_tab("/")
-  tab.resize(360, 740)
-  skip_morning(tab)
-  for control in ["Hang a feeder", "Visits", "Near meetings", "Mornings", "Watch the morning"] {
-    tab.click(control)
-    expect not tab.overflows_horizontally(css("html"))
-  }
-}
-
 test "whatever the notes hold, the keyboard can scroll to their end on a small laptop" {
   set_time_limit(120s)
   tab = open_with(kind_garden())

@@ -4,7 +4,7 @@ import ../rules/samples { old_book }
 
 with test_tabs
 
-const torn = `{"entries":[{"garden":`
+const damaged = `{"entries":[{"garden":`
 
 fn has_notice(tab: BrowserTab) -> Bool {
   is_shown = tab.is_visible("Your saved book couldn't be read, so this is a new one.")
@@ -21,22 +21,22 @@ fn offers(tab: BrowserTab, text: Str) -> Bool {
 }
 
 test "a book that can't be read is offered until the new book's first morning is written" {
-  tab = open_book(torn)
-  expect heading(tab) == "Morning 1." and offers(tab, torn)
+  tab = open_book(damaged)
+  expect heading(tab) == "Morning 1." and offers(tab, damaged)
   wait(1m)
   tab.click("Pile brush")
   expect has_notice(tab)
   tab.reload()
-  expect offers(tab, torn)
+  expect offers(tab, damaged)
 
   play_until(tab, 719)
-  expect offers(tab, torn)
+  expect offers(tab, damaged)
   tab.click("Play")
   wait(1s)
   expect time(tab) == "8:00" and not has_notice(tab)
   tab.reload()
   expect heading(tab) == "Morning 2." and not has_notice(tab)
-  expect tab.stored(:local, "journal.unread") == torn
+  expect tab.stored(:local, "journal.unread") == damaged
 }
 
 test "whatever the text, it's downloaded and kept exactly as it is" {
@@ -55,31 +55,31 @@ test "whatever the text, it's downloaded and kept exactly as it is" {
 }
 
 test "a second unreadable book is the one that's offered, and both are kept" {
-  tab = open_book(torn)
+  tab = open_book(damaged)
   skip_morning(tab)
   tab.store(:local, "journal", "not a book")
   expect not has_notice(tab)
   tab.reload()
   expect offers(tab, "not a book")
   skip_morning(tab)
-  expect tab.stored(:local, "journal.unread") == torn
+  expect tab.stored(:local, "journal.unread") == damaged
   expect tab.stored(:local, "journal.unread.2") == "not a book"
 }
 
 test "the old book is still offered while there's no room to save the new one" {
-  tab = open_book(torn)
+  tab = open_book(damaged)
   tab.set_storage_full(true)
   skip_morning(tab)
-  expect heading(tab) == "Morning 2." and offers(tab, torn)
-  expect tab.stored(:local, "journal") == torn
+  expect heading(tab) == "Morning 2." and offers(tab, damaged)
+  expect tab.stored(:local, "journal") == damaged
   tab.set_storage_full(false)
   skip_morning(tab)
   expect heading(tab) == "Morning 3." and not has_notice(tab)
-  expect tab.stored(:local, "journal.unread") == torn
+  expect tab.stored(:local, "journal.unread") == damaged
 }
 
 test "the notice goes from every tab when one of them writes the first morning" {
-  (tab, other) = (open_book(torn), open_tab("/"))
+  (tab, other) = (open_book(damaged), open_tab("/"))
   if each(false, true) { tab.click("Watch the morning") }
   expect has_notice(tab) and has_notice(other)
   skip_morning(other)
@@ -89,7 +89,7 @@ test "the notice goes from every tab when one of them writes the first morning" 
 test "a tab with no book yet has the notice just while an unreadable one is saved" {
   tab = open_tab("/")
   expect not has_notice(tab)
-  for text in [torn, "not a book"] {
+  for text in [damaged, "not a book"] {
     tab.store(:local, "journal", text)
     expect offers(tab, text)
   }
@@ -100,9 +100,9 @@ test "a tab with no book yet has the notice just while an unreadable one is save
 
 test "a tab that slept through the write has the notice before it saves over the old book" {
   tab = open_tab("/")
-  tab.store(:local, "journal", torn, is_heard: false)
+  tab.store(:local, "journal", damaged, is_heard: false)
   tab.click("Watch the morning")
-  expect offers(tab, torn)
+  expect offers(tab, damaged)
 }
 
 test "a tab that has a good book goes on with it, with no notice" {

@@ -1,6 +1,6 @@
-// The page on a phone that's held sideways.
+// How the page fits its screen: a phone that's held sideways or upright, and a laptop.
 import json
-import test_tabs { BoundingBox, BrowserTab, css }
+import test_tabs { BoundingBox, css, open_tab }
 import ./helpers { Screen, encloses, play_to_eight, skip_morning, time, total }
 import ./rules/garden { Garden }
 import ./rules/samples { book_of, first_garden_with, kind_garden, spoiled }
@@ -14,8 +14,8 @@ fn Screen.resize(self, width: Int, height: Int) -> Screen {
 
 // Whether all of every match is on the screen.
 fn Screen.shows(self, target: Str) -> Bool {
-  screen = BoundingBox { x: 0.0, y: 0.0, width: F64(@width), height: F64(@height) }
-  @tab.bounding_boxes(target).all(box => encloses(screen, box))
+  whole = BoundingBox { x: 0.0, y: 0.0, width: F64(@width), height: F64(@height) }
+  @tab.bounding_boxes(target).all(box => encloses(whole, box))
 }
 
 fn picture() -> Text { css("[aria-label='The garden']") }
@@ -75,7 +75,7 @@ test "turning the phone leaves a paused morning as it was, and in view" {
 }
 
 // These span the sideways screens. 769 is the narrowest at which the book's tables have columns.
-const screens =
+const sideways_sizes =
   [667, 720, 769, 844, 932].flat_map(width => [375, 400, 430].map(height => (width, height)))
 
 fn Screen.expect_all_in_view(self) {
@@ -98,7 +98,7 @@ test "on any sideways screen it's all in view, while arranging, while watching a
   phone = Screen(667, 375, has_touch: each(true, false))
   for control in ["Hang a feeder", "Watch the morning", "Skip to 8:00", "Arrange for tomorrow"] {
     phone.tab.click(control)
-    for (width, height) in screens { phone.resize(width, height).expect_all_in_view() }
+    for (width, height) in sideways_sizes { phone.resize(width, height).expect_all_in_view() }
   }
 }
 
@@ -119,7 +119,7 @@ test "nothing in the garden is smaller than on an upright phone" {
   phone = Screen(390, 800)
   parts = css(".glass, .name-tag text, .feeder-tag, .tape text")
   upright = phone.tab.bounding_boxes(parts)
-  for (width, height) in screens {
+  for (width, height) in sideways_sizes {
     sideways = phone.resize(width, height).tab.bounding_boxes(parts)
     for i, box in upright {
       expect sideways[i].width >= box.width and sideways[i].height >= box.height
@@ -161,7 +161,7 @@ test "the notes, the regulars and the book can be read to their ends, by only sc
 
   for chapter in ["Favorites", "Visits", "Near meetings", "Mornings"] {
     phone.tab.click(chapter)
-    for (width, height) in screens {
+    for (width, height) in sideways_sizes {
       phone.tab.resize(width, height)
       expect not phone.tab.overflows_horizontally(css("html, .book, .book :has(> table)"))
     }
@@ -169,19 +169,19 @@ test "the notes, the regulars and the book can be read to their ends, by only sc
 }
 
 test "the notice of an unread book fits above the garden, and can be scrolled out of the way" {
-  phone = Screen(667, 375)
-  phone.tab.store(:local, "journal", "not a book")
+  screen = Screen(667, 375)
+  screen.tab.store(:local, "journal", "not a book")
   for (width, height) in [(1280, 720), (360, 740), (667, 375)] {
-    expect phone.resize(width, height).shows(css(".unread-book, .unread-book > *"))
-    notice = phone.tab.bounding_box(css(".unread-book"))
-    expect notice.y + notice.height < phone.tab.bounding_box(picture()).y
+    expect screen.resize(width, height).shows(css(".unread-book, .unread-book > *"))
+    notice = screen.tab.bounding_box(css(".unread-book"))
+    expect notice.y + notice.height < screen.tab.bounding_box(picture()).y
   }
 
-  phone.tab.scroll_by(css("h1"), 0.0, phone.tab.bounding_box(css("h1")).y - 2.0)
-  phone.expect_all_in_view()
+  screen.tab.scroll_by(css("h1"), 0.0, screen.tab.bounding_box(css("h1")).y - 2.0)
+  screen.expect_all_in_view()
   for control in ["Watch the morning", "Skip to 8:00"] {
-    phone.tab.click(control)
-    phone.expect_all_in_view()
+    screen.tab.click(control)
+    screen.expect_all_in_view()
   }
 }
 
@@ -196,7 +196,7 @@ test "on any sideways screen it's all in view, with the comparison open and in a
   set_time_limit(240s)
   phone = Screen(667, 375, has_touch: each(true, false))
   phone.compare(kind_garden(), lost_days: [3])
-  for (width, height) in screens {
+  for (width, height) in sideways_sizes {
     phone.resize(width, height).expect_all_in_view()
     expect encloses(phone.tab.bounding_box(css(".sill")), phone.tab.bounding_box(css(".total")))
     expect not phone.tab.overflows_horizontally(css(".comparison, .comparison :has(> table)"))
@@ -206,7 +206,7 @@ test "on any sideways screen it's all in view, with the comparison open and in a
   phone.tab.click("Watch the what-if of morning 5")
   phone.expect_all_in_view()
   phone.tab.click("Skip to 8:00")
-  for (width, height) in screens { phone.resize(width, height).expect_all_in_view() }
+  for (width, height) in sideways_sizes { phone.resize(width, height).expect_all_in_view() }
   phone.tab.resize(667, 375)
   phone.tab.click("Back to arranging")
   phone.expect_all_in_view()
@@ -215,18 +215,18 @@ test "on any sideways screen it's all in view, with the comparison open and in a
 test "the total is on the screen with the whole garden, and so is a what-if's forecast" {
   set_time_limit(120s)
   (width, height) = each((1280, 720), (390, 800), (360, 640), (667, 375))
-  phone = Screen(width, height, has_touch: width < 1280)
-  phone.compare(first_garden_with(:peanuts))
-  expect total(phone.tab) == "29 of 84 breakfasts with this garden. The book has 16."
-  expect phone.shows(picture()) and phone.shows(css(".total"))
-  expect not phone.tab.overflows_horizontally(
+  screen = Screen(width, height, has_touch: width < 1280)
+  screen.compare(first_garden_with(:peanuts))
+  expect total(screen.tab) == "29 of 84 breakfasts with this garden. The book has 16."
+  expect screen.shows(picture()) and screen.shows(css(".total"))
+  expect not screen.tab.overflows_horizontally(
     css("html, .comparison, .comparison :is(td, :has(> table))")
   )
 
-  phone.tab.click("Watch the what-if of morning 2")
-  expect phone.shows(picture()) and phone.shows(css(".forecast")) and phone.shows(css(".sill"))
-  phone.tab.click("Back to arranging")
-  expect phone.shows(picture()) and phone.shows(css(".total"))
+  screen.tab.click("Watch the what-if of morning 2")
+  expect screen.shows(picture()) and screen.shows(css(".forecast")) and screen.shows(css(".sill"))
+  screen.tab.click("Back to arranging")
+  expect screen.shows(picture()) and screen.shows(css(".total"))
 }
 
 test "on a laptop, the total stays on the screen while a seed is chosen" {
@@ -240,24 +240,34 @@ test "on a laptop, the total stays on the screen while a seed is chosen" {
 
 test "Tear out, its question and both answers fit the screen, either way up" {
   set_time_limit(240s)
-  phone = Screen(390, 800, has_touch: each(true, false))
-  phone.tab.store(:local, "journal", json.encode(book_of(8)))
-  phone.tab.click("Mornings")
+  screen = Screen(390, 800, has_touch: each(true, false))
+  screen.tab.store(:local, "journal", json.encode(book_of(8)))
+  screen.tab.click("Mornings")
   question = "Tear out morning 8? This can't be undone."
   for (width, height) in [
     (390, 800), (360, 640), (667, 375), (769, 375), (932, 430), (800, 1000), (1280, 720),
   ] {
-    resized = phone.resize(width, height)
-    phone.tab.click("Tear out morning 8")
+    resized = screen.resize(width, height)
+    screen.tab.click("Tear out morning 8")
     for target in [css("dialog h2", text: question), "Tear it out", "Keep it"] {
       expect resized.shows(target)
     }
 
-    expect not phone.tab.overflows_horizontally(css("html, dialog, .book, .book :has(> table)"))
-    phone.tab.click("Keep it")
+    expect not screen.tab.overflows_horizontally(css("html, dialog, .book, .book :has(> table)"))
+    screen.tab.click("Keep it")
     expect encloses(
-      phone.tab.bounding_box(css(".book")),
-      phone.tab.bounding_box("Tear out morning 8"),
+      screen.tab.bounding_box(css(".book")),
+      screen.tab.bounding_box("Tear out morning 8"),
     )
+  }
+}
+
+test "the page fits a phone" {
+  tab = open_tab("/")
+  tab.resize(360, 740)
+  skip_morning(tab)
+  for control in ["Hang a feeder", "Visits", "Near meetings", "Mornings", "Watch the morning"] {
+    tab.click(control)
+    expect not tab.overflows_horizontally(css("html"))
   }
 }

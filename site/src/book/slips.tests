@@ -1,4 +1,5 @@
-// Two windows that change the book before either has heard from the other.
+// Slips, which keep both changes when two windows change the book before either has heard from the
+// other.
 import json
 import random
 import test_tabs { BrowserTab, css, open_blank_tab, open_tab, wait }
