@@ -101,6 +101,9 @@ pub fn score(tab: BrowserTab) -> Text { tab.texts(css(".score")).join("") }
 
 pub fn total(tab: BrowserTab) -> Text { tab.texts(css(".total p")).join("") }
 
+// The title of the piece whose notes are open.
+pub fn chosen(tab: BrowserTab) -> Text { tab.texts(css("aside:has(button) > header h2")).join("") }
+
 // The first columns of each row, in the table that has this class or is inside something that does.
 pub fn rows(tab: BrowserTab, class: Str, columns: Int) -> List<Text> {
   tab.texts(css(".{class} td:nth-child(-n + {columns})")).chunks(columns).map(it => it.join(" | "))

@@ -1,6 +1,6 @@
 import random
-import test_tabs { BrowserTab, css }
-import ../helpers { Screen, open_with, saved_garden }
+import test_tabs { BrowserTab, css, open_tab }
+import ../helpers { Screen, chosen, open_with, saved_garden, skip_morning }
 import ../rules/feeders { Style }
 import ../rules/samples { feeder }
 
@@ -13,8 +13,6 @@ const hopper_letter = Point(-14.0, -34.0)
 const pile_middle = Point(0.0, -22.0)
 
 fn foot(x: Int, y: Int) -> Point { stage.point_of(Spot.nearest_to(x, y)) }
-
-fn chosen(tab: BrowserTab) -> Text { tab.texts(css("aside:has(button) > header h2")).join("") }
 
 // Presses a point, lets go after moving `by`, and returns the title of the piece that's chosen.
 fn press(tab: BrowserTab, at: Point, by: Point = Point(0.0, 0.0), is_finger: Bool = false) -> Text {
@@ -216,4 +214,19 @@ test "Tab reaches every piece of a crowd" {
     for key in ["shift+tab", "enter"] { tab.press(key) }
     expect chosen(tab) == title(layout, piece)
   }
+}
+
+test "Space opens a feeder's notes and Backspace removes it, but the advice keeps its old letters" {
+  tab = open_tab("/")
+  skip_morning(tab)
+  tab.press("shift+tab")
+  expect tab.is_focused("Hopper A")
+  tab.press("space")
+  expect chosen(tab) == "Hopper A"
+  tab.press("backspace")
+  expect saved_garden(tab).feeders == [feeder(86, 22, :tray, :millet)]
+  expect tab.name_of(css(".handle")) == "Tray A"
+  tab.click("Soot")
+  expect tab.texts(css("aside .advice"))
+    == ["Hungry on morning 1. Tray B was 8.2 m from cover. Pile some brush right beside it."]
 }

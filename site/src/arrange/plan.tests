@@ -1,5 +1,6 @@
 import test_tabs { BrowserTab, css, open_tab }
-import ../helpers { open_with, saved_garden }
+import ../helpers { chosen, open_with, saved_garden }
+import ../rules/samples { feeder }
 
 with test_tabs
 
@@ -137,4 +138,14 @@ test "a saved garden that makes no sense gives way to the first one" {
   tab.store(:local, "garden", `{"brush_piles": [{"x": 9999, "y": 0}]}`)
   tab.reload()
   expect tapes(tab) == first_tapes
+}
+
+test "a new feeder and a new pile stand where there's the most room" {
+  tab = open_tab("/")
+  tab.click("Hang a feeder")
+  expect saved_garden(tab).feeders[2] == feeder(20, 30, :tube, :sunflower)
+  expect chosen(tab) == "Tube C"
+  tab.click("Pile brush")
+  expect saved_garden(tab).brush_piles == [Spot { x: 108, y: 12 }] and chosen(tab) == "Brush pile 1"
+  expect tapes(tab) == ["5.2 m", "2.4 m", "3.1 m"]
 }

@@ -1,5 +1,5 @@
 import test_tabs { BrowserTab, css, open_tab, wait }
-import ../helpers { open_with, paused_at, rows, skip_morning }
+import ../helpers { open_with, paused_at, rows, skip_morning, time }
 import ../rules/garden { Garden }
 import ../rules/meetings
 import ../rules/samples { feeder }
@@ -116,4 +116,16 @@ test "a visit can be watched again, even after its feeder has been taken down" {
   expect tab.texts(css(".doing")) == ["Eating at Hopper A."]
   tab.click("Arrange for tomorrow")
   expect tab.count(css(".feeder")) == 1
+}
+
+test "a visit that's found by searching is watched from just before it, and its bird is followed" {
+  tab = open_tab("/")
+  skip_morning(tab)
+  for control in ["Admiral", "Visits"] { tab.click(control) }
+  tab.type(css(".book input[type=search]"), "Pip")
+  wait(1s)
+  expect rows(tab, "book", 6) == ["7:50 | Pip | Hopper A, sunflower | 5 s | 0 | Gave way to Quiff"]
+  tab.click("Watch Pip at 7:50")
+  expect time(tab) == "7:49" and tab.is_visible("Pause")
+  expect tab.texts(css(".nameplate h2")) == ["Pip"]
 }

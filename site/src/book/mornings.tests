@@ -17,6 +17,12 @@ test "a poor morning is listed, and wins nothing" {
     "Spangle, Rufus, Hazel, Domino, Topsy, Quiff, Soot, Penny, Pip",
   ]
   expect (tab.count(css(".ribbon")), tab.count(css(".won"))) == (4, 0)
+  expect tab.texts(css(".ribbon small")) == [
+    "Get Pip her breakfast.",
+    "Feed all twelve in one morning.",
+    "Feed all twelve when the hawk is about.",
+    "Feed all twelve in bitter cold.",
+  ]
 }
 
 test "a week in a kind garden wins each ribbon on its day" {

@@ -3,7 +3,9 @@
 import json
 import random
 import test_tabs { BrowserTab, css, open_blank_tab, open_tab, wait }
-import ../helpers { ask_about, fill_hopper, heading, listed, play_to_eight, skip_morning, tear_out }
+import ../helpers {
+  ask_about, fill_hopper, heading, listed, play_to_eight, score, skip_morning, tear_out,
+}
 import ../rules/journal { Entry, Journal }
 import ../rules/morning { Morning }
 import ../rules/samples { book_of, book_with, first_garden_with }
@@ -149,6 +151,27 @@ test "of two windows that finish one day at once, the first is kept and the seco
   expect second.is_visible("Another tab has already written morning 2 in the book.")
 }
 
+test "the second window goes on watching its morning, and can still have it torn out if it's kept" {
+  set_time_limit(120s)
+  var windows = Windows(book_of(1))
+  (first, second) = (windows.tabs[0], windows.tabs[1])
+  fill_hopper(second, "Peanuts")
+  skip_morning(first)
+  wait(20ms)
+  play_to_eight(second)
+  windows.let_pass(each(2s, 30s), 0)
+  expect heading(second) == "Morning 2." and score(second) == "5 of 12 have had breakfast"
+
+  second.click("Arrange for tomorrow")
+  tear_out(second, 2)
+  play_to_eight(second)
+  windows.exchange(1)
+  tear_out(first, 2)
+  windows.exchange(0)
+  expect second.is_visible("Morning 2 was torn out in another tab.")
+  expect second.is_visible("Watch the morning")
+}
+
 test "a day that's torn out and played again keeps its new morning, though a save comes late" {
   set_time_limit(120s)
   var windows = Windows(book_of(2))
@@ -193,4 +216,19 @@ test "the last changes to a book that can't be read aren't put in the new one" {
   tab.reload()
   skip_morning(tab)
   expect listed(tab) == "1" and tab.stored(:local, "journal.unread") == "not a book"
+}
+
+// A slip that tears out morning 6, exactly as the first release to have slips saved it.
+const old_slip: Str = embed "old_slip.json"
+
+test "a slip that was left behind is applied on arrival, saved in the book, and thrown away" {
+  tab = open_blank_tab()
+  tab.store(:local, "journal", json.encode(book_of(8)))
+  tab.store(:local, "journal.slip.1799400000000.a", old_slip)
+  tab.visit("/")
+  expect listed(tab) == "8 7 5 4 3 2 1" and tab.count(css(".toast, .unread-book")) == 0
+  wait(15s)
+  expect tab.stored_keys(:local) == ["journal"]
+  tab.reload()
+  expect listed(tab) == "8 7 5 4 3 2 1" and heading(tab) == "Morning 9."
 }

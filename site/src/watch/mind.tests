@@ -1,6 +1,8 @@
+import json
 import test_tabs { css }
-import ../helpers { paused_at }
+import ../helpers { open_book, paused_at, time }
 import ../rules/garden { Garden }
+import ../rules/samples { book_of }
 
 with test_tabs
 
@@ -35,6 +37,21 @@ test "a feeding bird's hunger falls, and its fear goes by the hunger that it lan
 
   // The tray's fear is 82 × 9 × (110 - 96) / 300.
   expect tab.texts(css(".fear"))[1] == "Fear 34"
+}
+
+test "the notes follow Admiral from his perch, through the hawk, to the end of the morning" {
+  tab = open_book(json.encode(book_of(8)))
+  for control in ["Mornings", "Watch morning 5", "Pause", "Admiral"] { tab.click(control) }
+  for (minute, words) in [
+    (19, "Eating at Hopper A."),
+    (20, "Diving for cover. There's a hawk!"),
+    (21, "Resting in the spruce."),
+    (22, "Keeping very still. There's a hawk."),
+    (59, "Done for the morning."),
+  ] {
+    tab.type("Time", "{12 * minute}")
+    expect time(tab) == "7:{minute}" and tab.texts(css(".doing")) == [words]
+  }
 }
 
 test "a bird can be followed by pressing it in the garden" {

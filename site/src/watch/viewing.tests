@@ -20,6 +20,25 @@ test "a morning plays, pauses, speeds up and stops at eight" {
   expect time(tab) == "7:00"
 }
 
+fn chosen_speed(tab: BrowserTab) -> Text {
+  tab.texts(css(".segmented [aria-pressed=true]")).join("")
+}
+
+test "the next morning keeps the speed that was chosen, but one from the book plays at 1×" {
+  tab = open_tab("/")
+  tab.set_frame_rate(5)
+  for control in ["Watch the morning", "3×", "Skip to 8:00", "Arrange for tomorrow"] {
+    tab.click(control)
+  }
+
+  tab.click("Watch the morning")
+  wait(5s)
+  expect chosen_speed(tab) == "3×" and time(tab) == "7:07"
+  for control in ["Skip to 8:00", "Mornings", "Watch morning 1"] { tab.click(control) }
+  wait(5s)
+  expect chosen_speed(tab) == "1×" and time(tab) == "7:02"
+}
+
 test "the garden can't be changed during a morning" {
   tab = paused_at(100)
   expect tab.count(css(".handle")) == 0 and not tab.is_visible("Hang a feeder")
