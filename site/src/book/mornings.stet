@@ -3,8 +3,9 @@ import fields
 import icons { Icon }
 import extra/data_table { column }
 import ../rules/birds { Bird }
+import ../rules/entry { Entry }
 import ../rules/garden { Garden }
-import ../rules/journal { Entry, Journal }
+import ../rules/journal { Journal }
 import ../rules/ribbons { Ribbon }
 import ../rules/weather
 import ../watch/viewing

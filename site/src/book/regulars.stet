@@ -3,6 +3,7 @@ import ../art/plumage { Portrait }
 import ../field_guide { species }
 import ../rules/birds { Bird }
 import ../rules/journal { Journal }
+import ../rules/profile { Profile }
 
 pub view Regulars(history: Journal) {
   <ul class="profiles">
@@ -11,7 +12,7 @@ pub view Regulars(history: Journal) {
 }
 
 view Card(bird: Bird, history: Journal) {
-  profile = history.profile(bird)
+  profile = Profile(history, bird)
 
   <li class="profile {bird.name}">
     <header>

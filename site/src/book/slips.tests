@@ -6,7 +6,8 @@ import test_tabs { BrowserTab, css, open_blank_tab, open_tab, wait }
 import ../helpers {
   ask_about, fill_hopper, heading, listed, play_to_eight, score, skip_morning, tear_out,
 }
-import ../rules/journal { Entry, Journal }
+import ../rules/entry { Entry }
+import ../rules/journal { Journal }
 import ../rules/morning { Morning }
 import ../rules/samples { book_of, book_with, first_garden_with }
 import ../rules/seeds { Seed }

@@ -4,7 +4,8 @@ import ../helpers {
   ask_about, fill_hopper, heading, listed, open_book, open_with, paused_at, play_to_eight, score,
   skip_morning, tear_out, time, total,
 }
-import ../rules/journal { Entry, Journal }
+import ../rules/entry { Entry }
+import ../rules/journal { Journal }
 import ../rules/morning { Morning }
 import ../rules/samples { book_of, book_with, first_garden_with, kind_garden, old_book, spoiled }
 

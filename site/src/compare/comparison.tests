@@ -1,7 +1,8 @@
 import test_tabs { BrowserTab, css, open_tab }
 import ../helpers { fill_hopper, open_comparison, rows, skip_morning, tear_out, total }
+import ../rules/entry { Entry }
 import ../rules/garden { Garden }
-import ../rules/journal { Entry, Journal }
+import ../rules/journal { Journal }
 import ../rules/morning { Morning }
 import ../rules/samples { book_of, first_garden_with, spoiled }
 

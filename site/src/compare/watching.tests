@@ -4,8 +4,9 @@ import ../helpers {
   fill_hopper, heading, open_comparison, paused_at, play_to_eight, score, skip_morning, time, total,
 }
 import ../rules/birds { Bird }
+import ../rules/entry { Entry }
 import ../rules/garden { Garden }
-import ../rules/journal { Entry, Journal }
+import ../rules/journal { Journal }
 import ../rules/morning { Morning }
 import ../rules/samples { book_of, first_garden_with, kind_garden, spoiled }
 

@@ -1,7 +1,8 @@
 // Things to aim for, from the easiest to the hardest.
 import ./birds { Bird }
 import ./clock { last_tick }
-import ./journal { Entry, Journal }
+import ./entry { Entry }
+import ./journal { Journal }
 import ./morning { Morning }
 import ./weather { Forecast }
 

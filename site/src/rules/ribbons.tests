@@ -1,5 +1,5 @@
+import ./entry { Tally }
 import ./garden { Garden }
-import ./journal { Tally }
 
 // The day that each ribbon is won, given who went hungry on each morning.
 fn days_won(hungry: [Bird?]) -> List<Int?> {

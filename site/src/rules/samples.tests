@@ -1,6 +1,7 @@
+import ./entry { Entry }
 import ./feeders { Feeder, Style }
 import ./garden { Garden }
-import ./journal { Entry, Journal }
+import ./journal { Journal }
 import ./morning { Morning }
 import ./seeds { Seed }
 import ./spot { Spot }

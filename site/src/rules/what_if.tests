@@ -1,4 +1,5 @@
-import ./journal { Entry }
+import ./entry { Entry }
+import ./profile { Profile }
 import ./samples { book_of, book_with, first_garden_with, kind_garden, spoiled }
 
 fn summary_of(history: Journal, layout: Garden) -> Summary {
@@ -57,7 +58,7 @@ test "the figures are those of two books, one of which had the tried garden all 
   summary = summary_of(book, tried)
   for bird in Bird.all {
     expect summary.breakfasts(bird)
-      == Figure { then: book.profile(bird).breakfasts, now: other_book.profile(bird).breakfasts }
+      == Figure { then: Profile(book, bird).breakfasts, now: Profile(other_book, bird).breakfasts }
     expect summary.average_share(bird) == Figure {
       then: real.sum(it => it.percent_fed(bird, 720)) / 2,
       now: imagined.sum(it => it.percent_fed(bird, 720)) / 2,

@@ -5,7 +5,8 @@ import ../arrange/plan
 import ../book/slips
 import ../rules/birds { Bird }
 import ../rules/clock { last_tick }
-import ../rules/journal { Entry, Journal, Leaf, Slip }
+import ../rules/entry { Entry }
+import ../rules/journal { Journal, Leaf, Slip }
 import ../rules/meetings
 import ../rules/morning { Morning }
 import ../rules/what_if { WhatIf }
