@@ -21,7 +21,8 @@ import ./watch/mind { Mind }
 import ./watch/news { News }
 import ./watch/viewing
 
-// A morning only leaves the book on a yes, and it's the one that was asked about.
+// A morning only leaves the book after a yes. These don't say that the question named that morning,
+// which is only tested.
 claim before viewing.tear_out(leaf) { tearing.confirm(leaf) returned true }
 claim never uses Journal.tear_out except [viewing.tear_out]
 

@@ -2,7 +2,7 @@
 // other's change. So a change is first saved on a slip, under a key that no other save can replace.
 import json
 import page
-import ../rules/journal { Slip }
+import ../rules/slip { Slip }
 
 const key_prefix = "journal.slip."
 

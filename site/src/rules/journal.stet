@@ -13,16 +13,6 @@ pub Journal is Json
 // One morning of the book. Its day alone wouldn't say which, since a torn-out day can come again.
 pub data Leaf { day: Size, entry: Entry }
 
-// One change to the book: this morning was written, or was torn out.
-pub data Slip { leaf: Leaf, is_torn_out: Bool } where leaf.day >= 1
-
-pub Slip is Json { is_saved = true }
-
-// A morning that was torn out stays so when a different one takes its day.
-pub fn Slip.overrules(self, earlier: Slip) -> Bool {
-  earlier.leaf == @leaf or (earlier.leaf.day == @leaf.day and not earlier.is_torn_out)
-}
-
 // Decoding skips the names that it doesn't know, so nearly any JSON object would pass for a blank
 // book. One only counts as that if nothing was skipped.
 pub fn read_saved(text: Str) -> Journal? {
@@ -98,40 +88,9 @@ pub fn Journal.tear_out(edit self, leaf: Leaf) -> Bool {
   true
 }
 
-fn without_last_gap(take entries: List<Entry?>) -> List<Entry?> {
+pub fn without_last_gap(take entries: List<Entry?>) -> List<Entry?> {
   entries.truncate((entries.find_last_where(entry => entry is not none) else -1) + 1)
   entries
-}
-
-// The book with all of these changes in it, whichever of them it had already. If two mornings were
-// written for one day, the first is kept.
-pub fn Journal.amended(self, slips: [Slip]) -> Journal {
-  claim every day: Size { result.entry(day) == @amended_entry(day, slips) }
-
-  last_day = max(@entries.size, slips.map(slip => slip.leaf.day).max() else 0)
-  Journal { entries: without_last_gap(List.filled_by(last_day, i => @amended_entry(i + 1, slips))) }
-}
-
-fn Journal.amended_entry(self, day: Int, slips: [Slip]) -> Entry? {
-  spec written = slips.filter(it => it.leaf.day == day and not it.is_torn_out)
-  spec torn_out = slips.filter(it => it.leaf.day == day and it.is_torn_out)
-
-  // A morning is only lost if it was torn out, or if two were written for its day.
-  claim if @entry(day) is some(saved) and result != saved {
-    torn_out.any(it => it.leaf.entry == saved) or written.any(it => it.leaf.entry == saved)
-  }
-
-  claim written.is_empty() or result is not none
-
-  // A morning is only there if it's just been written, or was in the book and wasn't torn out.
-  claim if result is some(kept) {
-    written.any(it => it.leaf.entry == kept)
-      or (@entry(day) == kept and torn_out.all(it => it.leaf.entry != kept))
-  }
-
-  that_day = slips.filter(it => it.leaf.day == day)
-  if @entry(day) is some(saved) and that_day.all(it => it.leaf.entry != saved) { return saved }
-  that_day.first_where(it => not it.is_torn_out)?.leaf.entry
 }
 
 // This is none if the morning doesn't come out as it was written, as when a release has changed how

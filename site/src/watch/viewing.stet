@@ -6,9 +6,10 @@ import ../book/slips
 import ../rules/birds { Bird }
 import ../rules/clock { last_tick }
 import ../rules/entry { Entry }
-import ../rules/journal { Journal, Leaf, Slip }
+import ../rules/journal { Journal, Leaf }
 import ../rules/meetings
 import ../rules/morning { Morning }
+import ../rules/slip { Slip, amended }
 import ../rules/what_if { WhatIf }
 
 pub table Speed | label: Str | ticks_a_second: F64 {
@@ -27,7 +28,7 @@ live saved = storage.slot(
 // Every tab's latest changes, which the saved book may lack if two tabs saved it at once.
 var recent = slips_on_arrival()
 
-pub live history = @saved.value.amended(@recent)
+pub live history = amended(@saved.value, @recent)
 
 // The morning that this tab wrote last, unless another tab turned out to have been first.
 var written: Leaf? = none
