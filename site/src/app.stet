@@ -115,7 +115,7 @@ view Notes() {
         <Verdict of={shown}/>
       } else {
         <Verdict of={shown}/>
-        <RibbonsWon of={shown} history={viewing.history}/>
+        <RibbonsWon of={shown} book={viewing.book}/>
       }
     } else {
       if viewing.latest is none { <Welcome/> }

@@ -36,7 +36,7 @@ pub view Book(...section) {
 }
 
 view Pages(chapter: Chapter) {
-  newest = viewing.next_day - 1
+  newest = viewing.book.newest_day()
 
   match chapter {
     :visits if viewing.latest is some(latest) => {
@@ -52,7 +52,7 @@ view Pages(chapter: Chapter) {
       }
     </p>
     :visits | :meetings => <p class="blank">{viewing.no_replay_text(newest)}</p>
-    :favorites => <Regulars history={viewing.history}/>
-    :mornings => <Mornings history={viewing.history}/>
+    :favorites => <Regulars book={viewing.book}/>
+    :mornings => <Mornings book={viewing.book}/>
   }
 }

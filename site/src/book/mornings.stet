@@ -43,13 +43,13 @@ const columns = [
   data_table.actions_column("Go back to it, or tear it out", width: 280),
 ]
 
-pub view Mornings(history: Journal) {
-  live lines = history.days().filter_map(day => history.entry(day).map(entry => Line(day, entry)))
+pub view Mornings(book: Journal) {
+  live lines = book.days().filter_map(day => book.entry(day).map(entry => Line(day, entry)))
   live table = data_table.table(@lines, line => "{line.day}", columns, default_sort: "-day")
 
   <div class="ribbons">
     for ribbon in Ribbon.all {
-      <Rosette ribbon={ribbon} day_won={ribbon.day_won(history)}/>
+      <Rosette ribbon={ribbon} day_won={ribbon.day_won(book)}/>
     }
   </div>
   <data_table.Table table={@table} label="Past mornings">

@@ -5,14 +5,14 @@ import ../rules/birds { Bird }
 import ../rules/journal { Journal }
 import ../rules/profile { Profile }
 
-pub view Regulars(history: Journal) {
+pub view Regulars(book: Journal) {
   <ul class="profiles">
-    for bird in Bird.all.reversed() { <Card bird={bird} history={history}/> }
+    for bird in Bird.all.reversed() { <Card bird={bird} book={book}/> }
   </ul>
 }
 
-view Card(bird: Bird, history: Journal) {
-  profile = Profile(history, bird)
+view Card(bird: Bird, book: Journal) {
+  profile = Profile(book, bird)
 
   <li class="profile {bird.name}">
     <header>
@@ -23,7 +23,7 @@ view Card(bird: Bird, history: Journal) {
       <p class="unseen">"Hasn't been to a feeder yet."</p>
     } else {
       <dl>
-        <dt>"Breakfasts"</dt><dd>"{profile.breakfasts} of {history.days().size}"</dd>
+        <dt>"Breakfasts"</dt><dd>"{profile.breakfasts} of {book.days().size}"</dd>
         <dt>"Visits"</dt><dd>{profile.visits.with_commas()}</dd>
         <dt>"Favorite seed"</dt><dd>{profile.favorite_seed?.label else "None yet"}</dd>
         <dt>"Favorite feeder"</dt><dd>{profile.favorite_style?.label else "None yet"}</dd>

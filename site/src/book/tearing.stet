@@ -8,14 +8,14 @@ var asked: Leaf? = none
 pub action ask(day: Size) {
   skip if running
 
-  leaf = viewing.history.leaf(day) else return
+  leaf = viewing.book.leaf(day) else return
   @asked = leaf
   if await confirm(leaf) { viewing.tear_out(leaf) }
 }
 
 // Another tab has got there first, and the question mustn't be taken for one about a new morning.
 task withdraw {
-  run while ask.running and @asked is some(leaf) and not viewing.history.has(leaf)
+  run while ask.running and @asked is some(leaf) and not viewing.book.has(leaf)
 
   viewing.say_gone(leaf)
   ask.stop()

@@ -45,6 +45,6 @@ pub view Verdict(of: Morning) {
   }
 }
 
-pub view RibbonsWon(of: Morning, history: Journal) {
-  for ribbon in ribbons.won_by(of, history) { <Rosette ribbon={ribbon} day_won={of.day}/> }
+pub view RibbonsWon(of: Morning, book: Journal) {
+  for ribbon in ribbons.won_by(of, book) { <Rosette ribbon={ribbon} day_won={of.day}/> }
 }

@@ -5,10 +5,10 @@ import ../watch/viewing
 
 var is_open = false
 
-pub live can_open = not viewing.history.entries.is_empty()
+pub live can_open = not viewing.book.entries.is_empty()
 pub live is_shown = @is_open and @can_open and not viewing.is_watching
 
-live week = what_if.past_week(viewing.history)
+live week = what_if.past_week(viewing.book)
 pub live trials = what_if.compare(@week, plan.settled)
 pub live summary = what_if.summarize(@trials)
 

@@ -42,12 +42,20 @@ pub fn Journal.days(self) -> List<Size> {
   found
 }
 
+// This is 0 for a blank book.
+pub fn Journal.newest_day(self) -> Size {
+  claim result == 0 or @entry(result) is not none
+  claim every day: Int { day <= result or @entry(day) is none }
+
+  @entries.size
+}
+
 pub fn Journal.next_day(self) -> Int {
   // It's the one after the newest that remains, or morning 1 if none does.
   claim result == 1 or @entry(result - 1) is not none
   claim every day: Int { day < result or @entry(day) is none }
 
-  @entries.size + 1
+  @newest_day() + 1
 }
 
 // Returns false unless it's later than every morning in the book, so none is counted twice or

@@ -23,18 +23,18 @@ fn Ribbon.is_earned(self, entry: Entry, forecast: Forecast) -> Bool {
   }
 }
 
-spec fn Ribbon.is_earned_on(self, day: Int, history: Journal) -> Bool {
-  history.entry(day) is some(entry) and @is_earned(entry, weather.forecast(day))
+spec fn Ribbon.is_earned_on(self, day: Int, book: Journal) -> Bool {
+  book.entry(day) is some(entry) and @is_earned(entry, weather.forecast(day))
 }
 
-pub fn Ribbon.day_won(self, history: Journal) -> Int? {
+pub fn Ribbon.day_won(self, book: Journal) -> Int? {
   // It belongs to the earliest of the mornings that remain and that earned it, if any did.
-  claim if result is some(day) { @is_earned_on(day, history) }
+  claim if result is some(day) { @is_earned_on(day, book) }
   claim every day: Size {
-    not @is_earned_on(day, history) or (result is some(won) and won <= day)
+    not @is_earned_on(day, book) or (result is some(won) and won <= day)
   }
 
-  for index, kept in history.entries {
+  for index, kept in book.entries {
     if kept is some(entry) and @is_earned(entry, weather.forecast(index + 1)) { return index + 1 }
   }
 
@@ -42,7 +42,7 @@ pub fn Ribbon.day_won(self, history: Journal) -> Int? {
 }
 
 // The ribbons that this morning was the first to win.
-pub fn won_by(played: Morning, history: Journal) -> List<Ribbon> {
+pub fn won_by(played: Morning, book: Journal) -> List<Ribbon> {
   // No morning is praised for feeding a bird that it left hungry, whatever the book says.
   claim every ribbon in result {
     every bird: Bird {
@@ -51,13 +51,11 @@ pub fn won_by(played: Morning, history: Journal) -> List<Ribbon> {
   }
 
   // The morning that's in the book gets just the ribbons that the book gives its day.
-  claim if history.entry(played.day) == Entry(played) {
-    every ribbon: Ribbon {
-      result.has(ribbon) == (ribbon.day_won(history) == played.day)
-    }
+  claim if book.entry(played.day) == Entry(played) {
+    every ribbon: Ribbon { result.has(ribbon) == (ribbon.day_won(book) == played.day) }
   }
 
   // The book's entry for this day may be another tab's, from a different garden.
   own = Entry(played)
-  Ribbon.all.filter(it => it.day_won(history) == played.day and it.is_earned(own, played.forecast))
+  Ribbon.all.filter(it => it.day_won(book) == played.day and it.is_earned(own, played.forecast))
 }

@@ -21,7 +21,7 @@ pub fn Slip.overrules(self, earlier: Slip) -> Bool {
 pub fn amended(book: Journal, slips: [Slip]) -> Journal {
   claim every day: Size { result.entry(day) == amended_entry(book, day, slips) }
 
-  last_day = max(book.entries.size, slips.map(slip => slip.leaf.day).max() else 0)
+  last_day = max(book.newest_day(), slips.map(slip => slip.leaf.day).max() else 0)
   entries = List.filled_by(last_day, i => amended_entry(book, i + 1, slips))
   Journal { entries: without_last_gap(entries) }
 }

@@ -74,20 +74,20 @@ pub data PastMorning { day: Size, shares: Shares? }
 
 // The mornings that can be tried, newest first. They're apart from `compare`, so that a change to
 // the garden doesn't play them all again.
-pub fn past_week(history: Journal) -> List<PastMorning> {
-  spec kept = history.days()
+pub fn past_week(book: Journal) -> List<PastMorning> {
+  spec kept = book.days()
   claim result.size == min(kept.size, 7)
   claim every age, past in result {
-    past.day == kept[kept.size - 1 - age] and match history.replay(past.day) {
+    past.day == kept[kept.size - 1 - age] and match book.replay(past.day) {
       some(real) => past.shares is some(shares) and shares.are_those_of(real)
       none => past.shares is none
     }
   }
 
-  days = history.days()
+  days = book.days()
   List.filled_by(min(days.size, week_length), age => {
     day = days[days.size - 1 - age]
-    PastMorning { day, shares: history.replay(day).map(real => Shares(real)) }
+    PastMorning { day, shares: book.replay(day).map(real => Shares(real)) }
   })
 }
 
@@ -112,8 +112,8 @@ pub fn compare(week: [PastMorning], layout: Garden) -> List<Trial> {
 pub type WhatIf { pub readonly played: Morning, pub readonly outcome: Outcome }
 
 // This is none for a morning that's still to come, that's torn out, or that no longer replays.
-pub fn play_out(history: Journal, day: Size, layout: Garden) -> WhatIf? {
-  claim match history.replay(day) {
+pub fn play_out(book: Journal, day: Size, layout: Garden) -> WhatIf? {
+  claim match book.replay(day) {
     some(real) => result is some(it)
       and identical(it.played, Morning(layout, day))
       and it.outcome.then.are_those_of(real)
@@ -122,24 +122,24 @@ pub fn play_out(history: Journal, day: Size, layout: Garden) -> WhatIf? {
   }
 
   // Nobody gets a look at a morning that's still to come.
-  claim if day >= history.next_day() { result is none }
+  claim if day >= book.next_day() { result is none }
 
   // With that morning's own garden it's the real morning, so no gain or loss is ever just luck.
-  claim if result is some(it) and history.entry(day)?.garden == layout {
-    identical(history.replay(day), some(it.played)) and every bird: Bird {
+  claim if result is some(it) and book.entry(day)?.garden == layout {
+    identical(book.replay(day), some(it.played)) and every bird: Bird {
       it.outcome.now.percent(bird) == it.outcome.then.percent(bird)
     }
   }
 
-  real = try history.replay(day)
+  real = try book.replay(day)
   played = Morning(layout, day)
   WhatIf { played, outcome: Outcome { then: Shares(real), now: Shares(played) } }
 }
 
 // Who is said to have been fed then is who the book has as fed.
-pub proof fn then_is_as_written(history: Journal, day: Size, then: Shares, bird: Bird) {
-  require history.replay(day) is some(real) and then.are_those_of(real)
-  claim history.entry(day) is some(entry) and then.has_fed(bird) == entry.has_fed(bird)
+pub proof fn then_is_as_written(book: Journal, day: Size, then: Shares, bird: Bird) {
+  require book.replay(day) is some(real) and then.are_those_of(real)
+  claim book.entry(day) is some(entry) and then.has_fed(bird) == entry.has_fed(bird)
 }
 
 // The mornings that count in the figures. There's at least one, so they have an average.

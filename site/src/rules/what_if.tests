@@ -2,8 +2,8 @@ import ./entry { Entry }
 import ./profile { Profile }
 import ./samples { book_of, book_with, first_garden_with, kind_garden, spoiled }
 
-fn summary_of(history: Journal, layout: Garden) -> Summary {
-  summarize(compare(past_week(history), layout)) else panic("a morning can be compared")
+fn summary_of(book: Journal, layout: Garden) -> Summary {
+  summarize(compare(past_week(book), layout)) else panic("a morning can be compared")
 }
 
 test "peanuts are tried on the last seven of eight mornings" {

@@ -28,7 +28,7 @@ live saved = storage.slot(
 // Every tab's latest changes, which the saved book may lack if two tabs saved it at once.
 var recent = slips_on_arrival()
 
-pub live history = amended(@saved.value, @recent)
+pub live book = amended(@saved.value, @recent)
 
 // The morning that this tab wrote last, unless another tab turned out to have been first.
 var written: Leaf? = none
@@ -40,7 +40,7 @@ pub var unread_book: Text? = if @saved.is_unreadable { unreadable_text() } else 
 live other_tabs = storage.watch("journal", on.outside_change: read_again())
 
 // This is always a real morning. It's the one that the book lists, and the only one that's written.
-pub var latest: Morning? = @history.replay(@history.entries.size)
+pub var latest: Morning? = @book.replay(@book.newest_day())
 
 // A what-if is watched in front of `latest`, which stays finished behind it.
 pub var imagined: WhatIf? = none
@@ -65,7 +65,7 @@ pub var seen = last_tick
 pub live tick = @moment.floor().to_int_clamped(0, last_tick)
 pub live is_finished = @seen == last_tick
 pub live near_meetings = if @shown is some(played) { meetings.during(played) } else { [] }
-pub live next_day = @history.next_day()
+pub live next_day = @book.next_day()
 
 tested claim if @imagined is not none { @is_watching and @is_finished }
 
@@ -83,7 +83,7 @@ task play {
 }
 
 task leave_torn_out_morning {
-  run while @is_watching and @source is some(leaf) and not @history.has(leaf)
+  run while @is_watching and @source is some(leaf) and not @book.has(leaf)
 
   say_gone(leaf)
   back_to_arranging()
@@ -95,11 +95,11 @@ task settle {
   run while not @recent.is_empty()
   restart on @recent, @saved.value
 
-  await sleep(if @history == @saved.value { 10s } else { 500ms })
+  await sleep(if @book == @saved.value { 10s } else { 500ms })
   known = copy @recent
   read_again()
-  if @history != @saved.value {
-    @saved.set(@history)
+  if @book != @saved.value {
+    @saved.set(@book)
     check_unread_book()
   } else if @recent == known {
     slips.discard_all()
@@ -123,10 +123,10 @@ fn read_again() {
   follow_other_tab()
 }
 
-fn save(book: Journal, slip: Slip) {
+fn save(changed: Journal, slip: Slip) {
   slips.add(slip)
   @recent = slips.read()
-  @saved.set(book)
+  @saved.set(changed)
   check_unread_book()
 }
 
@@ -140,9 +140,9 @@ pub fn start_morning() {
 
 pub fn start_what_if(day: Size) {
   @imagined =
-    what_if.play_out(@history, day, plan.settled) else return toasts.show(no_replay_text(day))
+    what_if.play_out(@book, day, plan.settled) else return toasts.show(no_replay_text(day))
   plan.select(none)
-  (@source, @moment) = (@history.leaf(day), 0.0)
+  (@source, @moment) = (@book.leaf(day), 0.0)
   (@is_watching, @is_playing) = (true, true)
   Window.scroll_into_view("window")
 }
@@ -167,15 +167,15 @@ fn write_up() {
   played = @latest else return
   leaf = Leaf { day: played.day, entry: Entry(played) }
   read_again()
-  var book = copy @history
-  if not book.write(leaf.day, leaf.entry) { return say_not_kept(leaf.day) }
-  save(book, Slip { leaf, is_torn_out: false })
+  var changed = copy @book
+  if not changed.write(leaf.day, leaf.entry) { return say_not_kept(leaf.day) }
+  save(changed, Slip { leaf, is_torn_out: false })
   (@source, @written) = (leaf, leaf)
 }
 
 fn say_not_kept(day: Int) {
   toasts.show(
-    if @history.entry(day) is none {
+    if @book.entry(day) is none {
       "Another tab has already written a later morning, so morning {day} isn't kept."
     } else {
       "Another tab has already written morning {day} in the book."
@@ -186,7 +186,7 @@ fn say_not_kept(day: Int) {
 // Two tabs may finish the same day before either has heard from the other.
 fn check_written() {
   leaf = @written else return
-  if @history.has(leaf) or not @recent.has(Slip { leaf, is_torn_out: false }) { return }
+  if @book.has(leaf) or not @recent.has(Slip { leaf, is_torn_out: false }) { return }
   say_not_kept(leaf.day)
   if @source == leaf { @source = none }
   @written = none
@@ -194,8 +194,13 @@ fn check_written() {
 
 pub fn tear_out(leaf: Leaf) {
   read_again()
-  var book = copy @history
-  if book.tear_out(leaf) { save(book, Slip { leaf, is_torn_out: true }) } else { say_gone(leaf) }
+  var changed = copy @book
+  if changed.tear_out(leaf) {
+    save(changed, Slip { leaf, is_torn_out: true })
+  } else {
+    say_gone(leaf)
+  }
+
   turn_to_last_day()
 }
 
@@ -219,13 +224,13 @@ fn turn_to(take played: Morning?) {
   (@moment, @seen, @is_playing) = (F64(last_tick), last_tick, false)
 }
 
-fn turn_to_last_day() { turn_to(@history.replay(@next_day - 1)) }
+fn turn_to_last_day() { turn_to(@book.replay(@book.newest_day())) }
 
 // What's being watched goes on, but behind a what-if the book keeps up.
 fn follow_other_tab() {
   check_written()
   if @imagined is not none {
-    @latest = @history.replay(@next_day - 1)
+    @latest = @book.replay(@book.newest_day())
   } else if not @is_watching {
     turn_to_last_day()
   }
@@ -256,7 +261,7 @@ pub fn follow(bird: Bird) {
 // Winds back to just before something in the book, so that it's seen to happen.
 pub fn replay(bird: Bird, at: Int) {
   end_what_if()
-  if not @is_watching { @source = @history.leaf(@next_day - 1) }
+  if not @is_watching { @source = @book.leaf(@book.newest_day()) }
   follow(bird)
   seek(F64(at - 8))
   (@is_watching, @is_playing, @speed) = (true, true, Speed.gentle)
@@ -266,8 +271,8 @@ pub fn replay(bird: Bird, at: Int) {
 // A morning that's left part of the way through goes on unwatched, and is written up all the same.
 pub fn watch_again(day: Int) {
   end_what_if()
-  played = @history.replay(day) else return toasts.show(no_replay_text(day))
-  leaf = @history.leaf(day)  // Writing up may bring word that another tab has torn it out.
+  played = @book.replay(day) else return toasts.show(no_replay_text(day))
+  leaf = @book.leaf(day)  // Writing up may bring word that another tab has torn it out.
   skip_to_end()
   turn_to(played)
   replay(@followed, 0)
@@ -275,7 +280,7 @@ pub fn watch_again(day: Int) {
 }
 
 pub fn restore_garden(day: Int) {
-  layout = copy @history.entry(day)?.garden else panic("only a morning in the book has Restore")
+  layout = copy @book.entry(day)?.garden else panic("only a morning in the book has Restore")
   skip_to_end()
   back_to_arranging()
   plan.select(none)
