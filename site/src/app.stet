@@ -39,13 +39,7 @@ view Page() {
     <header>
       <h1>"Regulars at the Feeder"</h1>
       <Forecast
-        day={
-          if viewing.is_watching and viewing.shown is some(shown) {
-            shown.day
-          } else {
-            viewing.next_day
-          }
-        }
+        day={viewing.watched?.day else viewing.next_day}
         is_what_if={viewing.imagined is not none}
       />
       if viewing.unread_book is some(text) { <UnreadBook text={text} class="unread-book"/> }
@@ -76,9 +70,9 @@ view Forecast(day: Int, is_what_if: Bool) {
 
 view GardenWindow() {
   <div class="window" class.what-if={viewing.imagined is not none} id="window">
-    if viewing.is_watching and viewing.shown is some(shown) {
+    if viewing.watched is some(watched) {
       <div class="glass">
-        <DuringMorning of={shown}/>
+        <DuringMorning of={watched}/>
         if viewing.imagined is not none { <p class="what-if-tag">"Only a what-if"</p> }
       </div>
       <div class="sill"><Controls/></div>
@@ -105,23 +99,23 @@ view Notes() {
   <aside class="paper" aria-label="Notes" tabindex="0">
     if plan.selected is some(piece) {
       <Editor piece={piece}/>
-    } else if viewing.is_watching and viewing.shown is some(shown) {
+    } else if viewing.watched is some(watched) {
       if viewing.tick < last_tick {
         <Nameplate bird={viewing.followed}/>
-        <Mind of={shown} bird={viewing.followed} tick={viewing.tick}/>
+        <Mind of={watched} bird={viewing.followed} tick={viewing.tick}/>
         <News/>
       } else if viewing.imagined is some(imagined) {
         <AgainstReal of={imagined}/>
-        <Verdict of={shown}/>
+        <Verdict of={watched}/>
       } else {
-        <Verdict of={shown}/>
-        <RibbonsWon of={shown} book={viewing.book}/>
+        <Verdict of={watched}/>
+        <RibbonsWon of={watched} book={viewing.book}/>
       }
     } else {
-      if viewing.latest is none { <Welcome/> }
+      if viewing.newest is none { <Welcome/> }
       <Nameplate bird={viewing.followed}/>
       <Habits bird={viewing.followed}/>
-      if viewing.latest is some(latest) { <Advice of={latest} bird={viewing.followed}/> }
+      if viewing.newest is some(newest) { <Advice of={newest} bird={viewing.followed}/> }
     }
   </aside>
 }

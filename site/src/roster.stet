@@ -4,22 +4,25 @@ import ./rules/birds { Bird }
 import ./watch/viewing
 
 pub view Roster(...section) {
-  live percents = Bird.all.map(bird => viewing.shown?.percent_fed(bird, viewing.tick) else 0)
+  live shown = viewing.watched else viewing.newest
+  live percents = Bird.all.map(bird => @shown?.percent_fed(bird, viewing.tick) else 0)
 
   <section class="paper" aria-label="The regulars" ...>
     <p class="score">
-      if viewing.shown is some(shown) {
+      if @shown is some(shown) {
         <b>"{@percents.count(percent => percent == 100)} of {Bird.all.size}"</b>
         if viewing.is_watching { " have had breakfast" } else { " were fed on morning {shown.day}" }
       } else {
         <b>"The regulars"</b>" in pecking order"
       }
     </p>
-    for i, bird in Bird.all key bird { <Regular bird={bird} percent={@percents[i]}/> }
+    for i, bird in Bird.all key bird {
+      <Regular bird={bird} percent={@percents[i]} has_morning={@shown is not none}/>
+    }
   </section>
 }
 
-view Regular(bird: Bird, percent: Int) {
+view Regular(bird: Bird, percent: Int, has_morning: Bool) {
   <button
     class="plain"
     class.fed={percent == 100}
@@ -32,7 +35,7 @@ view Regular(bird: Bird, percent: Int) {
     {bird.label}
     <span class="meter"><span style.width="{percent}%"></span></span>
     <small class="share" id="share-{bird.name}">
-      if percent == 100 { "✓ fed" } else if viewing.shown is none { "hungry" } else { "{percent}%" }
+      if percent == 100 { "✓ fed" } else if has_morning { "{percent}%" } else { "hungry" }
     </small>
   </button>
 }

@@ -39,13 +39,13 @@ view Pages(chapter: Chapter) {
   newest = viewing.book.newest_day()
 
   match chapter {
-    :visits if viewing.latest is some(latest) => {
-      <Timeline of={latest} until={viewing.seen}/>
-      <VisitLog of={latest} key={latest.day}/>
+    :visits if viewing.listed is some(listed) => {
+      <Timeline of={listed} until={viewing.seen}/>
+      <VisitLog of={listed} key={listed.day}/>
     }
-    :meetings if viewing.latest is some(latest) => <MeetingLog of={latest} key={latest.day}/>
+    :meetings if viewing.listed is some(listed) => <MeetingLog of={listed} key={listed.day}/>
     _ if newest == 0 => <p class="blank">
-      if viewing.latest is none {
+      if viewing.listed is none {
         "These pages are blank. Watch a morning, and whoever comes will be written in."
       } else {
         "This page is written up at 8:00."

@@ -107,7 +107,7 @@ view Lines(label: Str, lines: List<Line>, details: [data_table.Column], empty: S
         "actions" => <button
           class="ghost small"
           aria-label="Watch {line.bird} at {time_of_day(line.tick)}"
-          on.click={viewing.replay(line.subject, line.tick)}
+          on.click={viewing.watch_line(line.subject, line.tick)}
         >
           <Icon name={icons.binoculars}/>"Watch"
         </button>

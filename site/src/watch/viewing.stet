@@ -10,7 +10,8 @@ import ../rules/journal { Journal, Leaf }
 import ../rules/meetings
 import ../rules/morning { Morning }
 import ../rules/slip { Slip, amended }
-import ../rules/what_if { WhatIf }
+import ../rules/what_if
+import ./scene { Scene }
 
 pub table Speed | label: Str | ticks_a_second: F64 {
   gentle        | "1×"       | 6.0
@@ -22,7 +23,7 @@ live saved = storage.slot(
   "journal",
   Journal {},
   from_text: journal.read_saved,
-  on.outside_change: follow_other_tab(),
+  on.outside_change: check_written(),
 )
 
 // Every tab's latest changes, which the saved book may lack if two tabs saved it at once.
@@ -39,18 +40,7 @@ pub var unread_book: Text? = if @saved.is_unreadable { unreadable_text() } else 
 // This hears of slips too. The slot only tells of the book, and only if it can read it.
 live other_tabs = storage.watch("journal", on.outside_change: read_again())
 
-// This is always a real morning. It's the one that the book lists, and the only one that's written.
-pub var latest: Morning? = @book.replay(@book.newest_day())
-
-// A what-if is watched in front of `latest`, which stays finished behind it.
-pub var imagined: WhatIf? = none
-
-// While watching, the book's leaf for that morning, or for the one that a what-if is set against. A
-// morning that hasn't been written has none.
-var source: Leaf? = none
-
-pub live shown = if @imagined is some(it) { some(it.played) } else { @latest }
-pub var is_watching = false
+var scene = Scene.arranging
 pub var has_watched = false
 pub var is_playing = false
 pub var speed = Speed.gentle
@@ -59,12 +49,23 @@ pub var followed = Bird.pip
 // This counts ticks, and has a fraction so that flights are smooth.
 pub var moment = F64(last_tick)
 
-// The furthest tick that `latest` has reached, which stays put when the morning is wound back.
-pub var seen = last_tick
+// The furthest tick that the scene has reached, which stays put when it's wound back.
+var furthest = 0
+
+pub live watched = @scene.morning()
+pub live is_watching = @scene is not :arranging
+pub live imagined = if @scene is :what_if(it, _) { some(it) } else { none }
+pub live is_finished = @scene is not :under_way(_)
+
+// The book's newest morning. It's none if the book is blank, or that morning no longer replays.
+pub live newest = @book.replay(@book.newest_day())
+
+// The morning whose visits the book lists, and up to which tick. It's never a what-if.
+pub live listed = if @is_watching and @imagined is none { @watched } else { @newest }
+pub live seen = if @is_finished { last_tick } else { @furthest }
 
 pub live tick = @moment.floor().to_int_clamped(0, last_tick)
-pub live is_finished = @seen == last_tick
-pub live near_meetings = if @shown is some(played) { meetings.during(played) } else { [] }
+pub live near_meetings = if @watched is some(played) { meetings.during(played) } else { [] }
 pub live next_day = @book.next_day()
 
 tested claim if @imagined is not none { @is_watching and @is_finished }
@@ -83,7 +84,7 @@ task play {
 }
 
 task leave_torn_out_morning {
-  run while @is_watching and @source is some(leaf) and not @book.has(leaf)
+  run while @scene.leaf() is some(leaf) and not @book.has(leaf)
 
   say_gone(leaf)
   back_to_arranging()
@@ -120,7 +121,7 @@ fn read_again() {
   found = slips.read()
   if found == @recent { return }
   @recent = found
-  follow_other_tab()
+  check_written()
 }
 
 fn save(changed: Journal, slip: Slip) {
@@ -130,20 +131,20 @@ fn save(changed: Journal, slip: Slip) {
   check_unread_book()
 }
 
+// Every scene but arranging starts here, and plays from 7:00.
+fn show(take scene: Scene) {
+  plan.select(none)
+  (@scene, @moment, @furthest, @is_playing) = (scene, 0.0, 0, true)
+}
+
 pub fn start_morning() {
   read_again()
-  plan.select(none)
-  @latest = Morning(plan.arrangement, @next_day)
-  (@source, @moment, @seen) = (none, 0.0, 0)
-  (@is_watching, @is_playing) = (true, true)
+  show(:under_way(Morning(plan.settled, @next_day)))
 }
 
 pub fn start_what_if(day: Size) {
-  @imagined =
-    what_if.play_out(@book, day, plan.settled) else return toasts.show(no_replay_text(day))
-  plan.select(none)
-  (@source, @moment) = (@book.leaf(day), 0.0)
-  (@is_watching, @is_playing) = (true, true)
+  tried = what_if.play_out(@book, day, plan.settled) else return toasts.show(no_replay_text(day))
+  show(:what_if(tried, @book.leaf(day)))
   Window.scroll_into_view("window")
 }
 
@@ -153,24 +154,26 @@ fn end_what_if() {
 
 pub fn seek(to: F64) {
   @moment = to.clamp(0.0, F64(last_tick))
-  if @tick == last_tick {
-    @is_playing = false
-    if not @is_finished { write_up() }
-  }
-
-  @seen = max(@seen, @tick)
+  @furthest = max(@furthest, @tick)
+  if @tick < last_tick { return }
+  @is_playing = false
+  if @scene is :under_way(played) { @scene = :finished(played, write_up(played)) }
 }
 
 pub fn skip_to_end() { seek(F64(last_tick)) }
 
-fn write_up() {
-  played = @latest else return
+fn write_up(played: Morning) -> Leaf? {
   leaf = Leaf { day: played.day, entry: Entry(played) }
   read_again()
   var changed = copy @book
-  if not changed.write(leaf.day, leaf.entry) { return say_not_kept(leaf.day) }
+  if not changed.write(leaf.day, leaf.entry) {
+    say_not_kept(leaf.day)
+    return none
+  }
+
   save(changed, Slip { leaf, is_torn_out: false })
-  (@source, @written) = (leaf, leaf)
+  @written = leaf
+  leaf
 }
 
 fn say_not_kept(day: Int) {
@@ -188,7 +191,7 @@ fn check_written() {
   leaf = @written else return
   if @book.has(leaf) or not @recent.has(Slip { leaf, is_torn_out: false }) { return }
   say_not_kept(leaf.day)
-  if @source == leaf { @source = none }
+  if @scene.leaf() == leaf { @scene.forget_leaf() }
   @written = none
 }
 
@@ -200,8 +203,6 @@ pub fn tear_out(leaf: Leaf) {
   } else {
     say_gone(leaf)
   }
-
-  turn_to_last_day()
 }
 
 pub fn say_gone(leaf: Leaf) {
@@ -218,24 +219,6 @@ fn unreadable_text() -> Text? {
   if journal.read_saved(text) is none { text } else { none }
 }
 
-// Opens a morning that's in the book, at its end.
-fn turn_to(take played: Morning?) {
-  @latest = played
-  (@moment, @seen, @is_playing) = (F64(last_tick), last_tick, false)
-}
-
-fn turn_to_last_day() { turn_to(@book.replay(@book.newest_day())) }
-
-// What's being watched goes on, but behind a what-if the book keeps up.
-fn follow_other_tab() {
-  check_written()
-  if @imagined is not none {
-    @latest = @book.replay(@book.newest_day())
-  } else if not @is_watching {
-    turn_to_last_day()
-  }
-}
-
 pub fn no_replay_text(day: Int) -> Text {
   "Morning {day} no longer plays out as it was written, so the book only has its totals."
 }
@@ -248,9 +231,8 @@ pub fn play_or_pause() {
 pub fn set_speed(chosen: Speed) { @speed = chosen }
 
 pub fn back_to_arranging() {
-  turn_to_last_day()
   if @is_watching { @has_watched = true }
-  (@imagined, @is_watching) = (none, false)
+  (@scene, @moment, @is_playing) = (:arranging, F64(last_tick), false)
 }
 
 pub fn follow(bird: Bird) {
@@ -258,14 +240,22 @@ pub fn follow(bird: Bird) {
   @followed = bird
 }
 
-// Winds back to just before something in the book, so that it's seen to happen.
-pub fn replay(bird: Bird, at: Int) {
-  end_what_if()
-  if not @is_watching { @source = @book.leaf(@book.newest_day()) }
-  follow(bird)
-  seek(F64(at - 8))
-  (@is_watching, @is_playing, @speed) = (true, true, Speed.gentle)
+fn play_gently_from(start: Int) {
+  seek(F64(start))
+  (@is_playing, @speed) = (true, Speed.gentle)
   Window.scroll_into_view("window")
+}
+
+// Winds back to just before something that the book lists, so that it's seen to happen.
+pub fn watch_line(bird: Bird, at: Int) {
+  end_what_if()
+  if not @is_watching {
+    played = @newest else panic("only a morning that replays has lines")
+    show(:finished(played, @book.leaf(played.day)))
+  }
+
+  follow(bird)
+  play_gently_from(at - 8)
 }
 
 // A morning that's left part of the way through goes on unwatched, and is written up all the same.
@@ -274,9 +264,8 @@ pub fn watch_again(day: Int) {
   played = @book.replay(day) else return toasts.show(no_replay_text(day))
   leaf = @book.leaf(day)  // Writing up may bring word that another tab has torn it out.
   skip_to_end()
-  turn_to(played)
-  replay(@followed, 0)
-  @source = leaf
+  show(:finished(played, leaf))
+  play_gently_from(0)
 }
 
 pub fn restore_garden(day: Int) {
