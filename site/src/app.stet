@@ -3,7 +3,7 @@ import widgets/toasts
 import ./arrange/editor { Editor, Tools }
 import ./arrange/plan
 import ./book/book { Book }
-import ./book/slips
+import ./book/saving
 import ./book/tearing
 import ./book/unread { UnreadBook }
 import ./book/verdict { Advice, RibbonsWon, Verdict }
@@ -23,10 +23,10 @@ import ./watch/viewing
 
 // A morning only leaves the book after a yes. These don't say that the question named that morning,
 // which is only tested.
-claim before viewing.tear_out(leaf) { tearing.confirm(leaf) returned true }
-claim never uses Journal.tear_out except [viewing.tear_out]
+claim before saving.tear_out(leaf) { tearing.confirm(leaf) returned true }
+claim never uses Journal.tear_out except [saving.tear_out]
 
-claim before slips.add(slip) {
+claim before saving.add_slip(slip) {
   not slip.is_torn_out or tearing.confirm(slip.leaf) returned true
 }
 
@@ -39,10 +39,10 @@ view Page() {
     <header>
       <h1>"Regulars at the Feeder"</h1>
       <Forecast
-        day={viewing.watched?.day else viewing.next_day}
+        day={viewing.watched?.day else saving.next_day}
         is_what_if={viewing.imagined is not none}
       />
-      if viewing.unread_book is some(text) { <UnreadBook text={text} class="unread-book"/> }
+      if saving.unread_book is some(text) { <UnreadBook text={text} class="unread-book"/> }
     </header>
     <GardenWindow/>
     <Notes/>
@@ -109,7 +109,7 @@ view Notes() {
         <Verdict of={watched}/>
       } else {
         <Verdict of={watched}/>
-        <RibbonsWon of={watched} book={viewing.book}/>
+        <RibbonsWon of={watched} book={saving.book}/>
       }
     } else {
       if viewing.newest is none { <Welcome/> }

@@ -3,6 +3,7 @@ import ./arrange/handles { Handles }
 import ./arrange/plan
 import ./art/scenery { Backdrop, Snowfall }
 import ./art/stage
+import ./book/saving
 import ./lawn { Lawn, Letters }
 import ./rules/clock { last_tick }
 import ./rules/morning { Morning }
@@ -11,7 +12,7 @@ import ./watch/flock { Flock, Roosting }
 import ./watch/viewing
 
 pub view BeforeDawn() {
-  <Picture day={viewing.next_day} tick={0}>
+  <Picture day={saving.next_day} tick={0}>
     <Lawn
       garden={plan.arrangement}
       stock={plan.arrangement.feeders.map(feeder => feeder.capacity())}

@@ -4,6 +4,7 @@ import ../watch/viewing
 import ./log { MeetingLog, VisitLog }
 import ./mornings { Mornings }
 import ./regulars { Regulars }
+import ./saving
 import ./timeline { Timeline }
 
 table Chapter | label: Str {
@@ -36,7 +37,7 @@ pub view Book(...section) {
 }
 
 view Pages(chapter: Chapter) {
-  newest = viewing.book.newest_day()
+  newest = saving.book.newest_day()
 
   match chapter {
     :visits if viewing.listed is some(listed) => {
@@ -52,7 +53,7 @@ view Pages(chapter: Chapter) {
       }
     </p>
     :visits | :meetings => <p class="blank">{viewing.no_replay_text(newest)}</p>
-    :favorites => <Regulars book={viewing.book}/>
-    :mornings => <Mornings book={viewing.book}/>
+    :favorites => <Regulars book={saving.book}/>
+    :mornings => <Mornings book={saving.book}/>
   }
 }

@@ -1,23 +1,23 @@
 // The question that's asked before a morning is torn out.
 import widgets/dialog
 import ../rules/journal { Leaf }
-import ../watch/viewing
+import ./saving
 
 var asked: Leaf? = none
 
 pub action ask(day: Size) {
   skip if running
 
-  leaf = viewing.book.leaf(day) else return
+  leaf = saving.book.leaf(day) else return
   @asked = leaf
-  if await confirm(leaf) { viewing.tear_out(leaf) }
+  if await confirm(leaf) { saving.tear_out(leaf) }
 }
 
 // Another tab has got there first, and the question mustn't be taken for one about a new morning.
 task withdraw {
-  run while ask.running and @asked is some(leaf) and not viewing.book.has(leaf)
+  run while ask.running and @asked is some(leaf) and not saving.book.has(leaf)
 
-  viewing.say_gone(leaf)
+  saving.say_gone(leaf)
   ask.stop()
 }
 

@@ -1,4 +1,4 @@
-// Putting together the changes that several tabs have made to the book. book/slips.stet says why
+// Putting together the changes that several tabs have made to the book. book/saving.stet says why
 // they're kept on slips, and for how long.
 import json { Json }
 import ./entry { Entry }
