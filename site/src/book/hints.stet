@@ -27,9 +27,9 @@ pub fn advice(of: Morning, bird: Bird) -> Text? {
 }
 
 fn time_advice(of: Morning, bird: Bird) -> Text {
-  ran_out = "Ate only the best seed, but ran out of morning."
-  index = remedies.feeder_to_move(of.garden, bird, of.station.visits) else return ran_out
-  "{ran_out} {distance_text(of.garden, index)} Move it a little nearer."
+  cause = "Ate only the best seed, but ran out of morning."
+  index = remedies.feeder_to_move(of.garden, bird, of.station.visits) else return cause
+  "{cause} {distance_text(of.garden, index)} Move it a little nearer."
 }
 
 fn distance_text(layout: Garden, index: Size) -> Text {

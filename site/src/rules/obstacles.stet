@@ -3,7 +3,7 @@ import ./birds { Bird }
 import ./clock { last_tick }
 import ./morning { Morning }
 import ./outlook { Hindrance }
-import ./remedies { food }
+import ./remedies { better_seeds, food }
 import ./seeds { Seed }
 import ./visitor { Errand }
 
@@ -48,18 +48,26 @@ pub fn main_obstacle(of: Morning, bird: Bird) -> Obstacle? {
 
   if of.percent_fed(bird, last_tick) == 100 { return none }
 
+  // A tie goes to the time on the perch.
+  if worst_off_perch(of, bird) is some((found, lost)) and lost > ticks_lost_on_perch(of, bird) {
+    return found
+  }
+
   // Even the best seed loses some time on the perch, but then there's no other to send the bird
   // for.
-  on_perch = if ate_only_the_best(of, bird) { Obstacle.out_of_time } else { Obstacle.slow_seed }
-  var ticks_lost = Map<Obstacle, Int>()
-  ticks_lost[on_perch] = ticks_lost_to_slow_seed(of, bird)
+  if ate_only_the_best(of, bird) { :out_of_time } else { :slow_seed }
+}
+
+// What kept the bird off a perch for longest, if anything did, and for how many ticks.
+fn worst_off_perch(of: Morning, bird: Bird) -> (Obstacle, Int)? {
+  claim if result is some((found, _)) { found.is_real(of, bird) }
+  claim never panics
 
   // The rest that follows a flight is put down to whatever caused the flight.
-  var cause: Obstacle? = none
+  var ticks_lost = Map<Obstacle, Int>(), cause: Obstacle? = none
   for tick in 0..last_tick + 1 {
-    invariant every found, lost in ticks_lost { found == on_perch or lost <= tick }
-    invariant if cause is some(found) { found != on_perch and found.is_real(of, bird) }
-    invariant ticks_lost.has(on_perch) and every found, _ in ticks_lost { found.is_real(of, bird) }
+    invariant every found, lost in ticks_lost { lost <= tick and found.is_real(of, bird) }
+    invariant if cause is some(found) { found.is_real(of, bird) }
 
     match of.visitor(bird, tick).activity {
       :feeding(_) => cause = none
@@ -70,7 +78,7 @@ pub fn main_obstacle(of: Morning, bird: Bird) -> Obstacle? {
     if cause is some(obstacle) { ticks_lost.get_or_insert(obstacle, 0) += 1 }
   }
 
-  ticks_lost.keys().max_by(obstacle => ticks_lost.get(obstacle) else 0)
+  ticks_lost.map((obstacle, lost) => (obstacle, lost)).max_by(((_, lost)) => lost)
 }
 
 fn behind_flight(errand: Errand) -> Obstacle? {
@@ -98,13 +106,12 @@ fn ate_only_the_best(of: Morning, bird: Bird) -> Bool {
   claim result == not could_have_eaten_better(of, bird)
 
   of.station.visits.filter(it => it.bird == bird and it.seeds > 0).all(visit => {
-    taken = of.garden.feeders[visit.perch.feeder].seed
-    Seed.all.all(seed => food(bird, seed) <= food(bird, taken))
+    better_seeds(bird, of.garden.feeders[visit.perch.feeder].seed).is_empty()
   })
 }
 
-// How much sooner the bird would have eaten what it did, with the best seed for its beak.
-fn ticks_lost_to_slow_seed(of: Morning, bird: Bird) -> Int {
+// How much longer the bird sat than it takes to eat as much of the best seed for its beak.
+fn ticks_lost_on_perch(of: Morning, bird: Bird) -> Int {
   perched = of.station.visits.filter(it => it.bird == bird).sum(it => Int(it.to) - it.from)
   eaten = of.visitor(bird, last_tick).eaten
   needed = Seed.all.filter_map(

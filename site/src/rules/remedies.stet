@@ -17,6 +17,15 @@ pub fn food(bird: Bird, seed: Seed) -> Int {
   food_value(seed.energy, seeds.handling(bird.beak, seed) else return 0)
 }
 
+// The seeds that are more Food for the bird than this one.
+pub fn better_seeds(bird: Bird, than: Seed) -> List<Seed> {
+  Seed.all.filter(seed => food(bird, seed) > food(bird, than))
+}
+
+fn is_far_from_cover(garden: Garden, feeder: Feeder) -> Bool {
+  garden.exposure(feeder.spot) > beside_cover
+}
+
 fn every_feeder(garden: Garden) -> List<Size> {
   List.filled_by(garden.feeders.size, index => Size(index))
 }
@@ -66,11 +75,11 @@ pub fn for_risk(garden: Garden, bird: Bird, feeder: Feeder) -> RiskRemedy {
     not offered.is_empty() and offered.all(seed => seed != feeder.seed and can_open(bird, seed))
   }
 
-  if garden.exposure(feeder.spot) > beside_cover {
+  if is_far_from_cover(garden, feeder) {
     return if garden.brush_piles.size < max_brush_piles { :pile_brush } else { :move_nearer }
   }
 
-  better = Seed.all.filter(seed => food(bird, seed) > food(bird, feeder.seed))
+  better = better_seeds(bird, feeder.seed)
   if better.is_empty() { :wait_out_hawk } else { :better_seed(better) }
 }
 
@@ -95,7 +104,7 @@ pub fn feeder_to_move(garden: Garden, bird: Bird, visits: [Visit]) -> Size? {
   }
 
   favorite = try every_feeder(garden).min_by(index => (-visits_to(index, bird, visits), index))
-  is_far = garden.exposure(garden.feeders[favorite].spot) > beside_cover
+  is_far = is_far_from_cover(garden, garden.feeders[favorite])
   if is_far and visits_to(favorite, bird, visits) > 0 { favorite } else { none }
 }
 
