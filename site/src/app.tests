@@ -2,11 +2,27 @@ import json
 import test_tabs { becomes_true, css, open_tab }
 import ./helpers {
   heading, notes_show_their_end, open_book, open_comparison, open_with, play_to_eight, play_until,
-  skip_morning,
+  score, skip_morning, total,
 }
 import ./rules/samples { book_of, kind_garden, old_book, spoiled }
 
 with test_tabs
+
+test "the example in README.md runs as shown" {
+  tab = open_tab("/")
+  play_to_eight(tab)
+  expect score(tab) == "3 of 12 have had breakfast"
+  expect tab.texts(css(".verdict, .hungry p"))[..2]
+    == ["Pip went hungry", "Pip. Hopper A was 5.2 m from cover. Pile some brush right beside it."]
+
+  for control in ["Arrange for tomorrow", "Hopper A", "Peanuts", "What if?"] { tab.click(control) }
+  expect total(tab) == "6 of 12 breakfasts with this garden. The book has 3."
+  expect tab.texts(css(".changes p")) == ["Gained: Spangle, Rufus, Domino, Topsy", "Lost: Bishop"]
+
+  play_to_eight(tab)
+  expect heading(tab) == "Morning 2." and score(tab) == "5 of 12 have had breakfast"
+  expect tab.texts(css(".verdict")) == ["Pip went hungry"]
+}
 
 test "the first garden has two feeders and no brush" {
   tab = open_tab("/")
