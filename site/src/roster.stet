@@ -4,20 +4,24 @@ import ./rules/birds { Bird }
 import ./watch/viewing
 
 pub view Roster(...section) {
-  live shown = viewing.watched else viewing.newest
-  live percents = Bird.all.map(bird => @shown?.percent_fed(bird, viewing.tick) else 0)
+  shown = if viewing.is_watching { viewing.watched } else { viewing.newest }
+  percents = Bird.all.map(bird => shown?.percent_fed(bird, viewing.tick) else 0)
 
   <section class="paper" aria-label="The regulars" ...>
     <p class="score">
-      if @shown is some(shown) {
-        <b>"{@percents.count(percent => percent == 100)} of {Bird.all.size}"</b>
-        if viewing.is_watching { " have had breakfast" } else { " were fed on morning {shown.day}" }
+      if shown is some(played) {
+        <b>"{percents.count(percent => percent == 100)} of {Bird.all.size}"</b>
+        if viewing.is_watching {
+          " have had breakfast"
+        } else {
+          " were fed on morning {played.day}"
+        }
       } else {
         <b>"The regulars"</b>" in pecking order"
       }
     </p>
     for i, bird in Bird.all key bird {
-      <Regular bird={bird} percent={@percents[i]} has_morning={@shown is not none}/>
+      <Regular bird={bird} percent={percents[i]} has_morning={shown is not none}/>
     }
   </section>
 }

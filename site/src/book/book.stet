@@ -37,22 +37,26 @@ pub view Book(...section) {
 }
 
 view Pages(chapter: Chapter) {
-  newest = saving.book.newest_day()
+  newest_day = saving.book.newest_day()
+
+  // Behind a what-if, the book goes on listing a real morning.
+  is_real = viewing.is_watching and viewing.imagined is none
+  listed = if is_real { viewing.watched } else { viewing.newest }
 
   match chapter {
-    :visits if viewing.listed is some(listed) => {
-      <Timeline of={listed} until={viewing.seen}/>
-      <VisitLog of={listed} key={listed.day}/>
+    :visits if listed is some(played) => {
+      <Timeline of={played} until={viewing.seen}/>
+      <VisitLog of={played} key={played.day}/>
     }
-    :meetings if viewing.listed is some(listed) => <MeetingLog of={listed} key={listed.day}/>
-    _ if newest == 0 => <p class="blank">
-      if viewing.listed is none {
+    :meetings if listed is some(played) => <MeetingLog of={played} key={played.day}/>
+    _ if newest_day == 0 => <p class="blank">
+      if listed is none {
         "These pages are blank. Watch a morning, and whoever comes will be written in."
       } else {
         "This page is written up at 8:00."
       }
     </p>
-    :visits | :meetings => <p class="blank">{viewing.no_replay_text(newest)}</p>
+    :visits | :meetings => <p class="blank">{viewing.no_replay_text(newest_day)}</p>
     :favorites => <Regulars book={saving.book}/>
     :mornings => <Mornings book={saving.book}/>
   }

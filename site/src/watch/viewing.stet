@@ -33,10 +33,10 @@ pub live imagined = if @scene is :what_if(it, _) { some(it) } else { none }
 pub live is_finished = @scene is not :under_way(_)
 
 // The book's newest morning. It's none if the book is blank, or that morning no longer replays.
+// Views choose between this and `watched` themselves, since a live value that did so would copy it.
 pub live newest = saving.book.replay(saving.book.newest_day())
 
-// The morning whose visits the book lists, and up to which tick. It's never a what-if.
-pub live listed = if @is_watching and @imagined is none { @watched } else { @newest }
+// The book lists a morning's visits up to this tick.
 pub live seen = if @is_finished { last_tick } else { @furthest }
 
 pub live tick = @moment.floor().to_int_clamped(0, last_tick)
